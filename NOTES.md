@@ -1,0 +1,26 @@
+# Notes
+
+## Open questions about the spec
+- **Does a volume exactly at a threshold count as past it?** We say yes. With a threshold of
+  1,000.00, the payment that brings the volume to exactly 1,000.00 stays at the lower tier, and the
+  next one gets the new tier.
+- **Whose calendar month?** We use UTC, whatever offset a clearing time is written with.
+- **What does a fee look like?** We take a percentage of the payment, rounded to the nearest cent
+  with halves going up, plus a fixed part. Either may be zero. A fixed part is charged in full, even
+  where that makes the fee larger than a tiny payment. All merchants share one table of tiers and
+  one currency.
+- **Are there refunds?** The spec has none, so a negative amount is refused.
+- **What if a payment turns up twice?** We refuse the whole run, even if the two rows are the same,
+  since choosing one would be a guess. A payment is known by its merchant and its id.
+- **How do ids compare in a tie?** As text, byte by byte, so `10` comes before `9`.
+
+## Rules that must always hold
+1. A payment's tier depends only on its merchant's payments that cleared earlier in the same month,
+   with ties broken by payment id.
+2. The payment that carries the volume across a threshold is priced at the lower tier, which is the
+   one that the merchant was in before it.
+3. Fees are whole cents, and more volume never makes a payment dearer.
+4. Every payment is charged once: none is left out, and none is charged twice.
+5. Each merchant's summary equals the sum of its priced payments.
+6. The answer is the same however the files are split or ordered, and with any number of workers.
+7. A run leaves all of its output or none of it.
