@@ -1,0 +1,25 @@
+import ./samples { payment }
+
+fn month_of(cleared_at: Str) -> Text { "{payment("p", "acme", cleared_at, 1).account().month}" }
+
+test "a month is the calendar month in UTC" {
+  expect month_of("2027-01-31T23:59:59.999999999Z") == "2027-01"
+  expect month_of("2027-02-01T00:00:00Z") == "2027-02"
+  expect month_of("2027-01-31T19:00:00-05:00") == "2027-02"
+  expect month_of("2027-01-01T00:30:00+01:00") == "2026-12"
+  expect month_of("1969-12-31T23:59:59.999999999Z") == "1969-12"
+  expect month_of("9999-12-31T23:59:59Z") == "9999-12"
+}
+
+test "clearing time orders payments, to the nanosecond" {
+  first = payment("z", "acme", "2027-01-05T10:00:00.000000001Z", 1)
+  second = payment("a", "acme", "2027-01-05T10:00:00.000000002Z", 1)
+  expect first.is_before(second) and not second.is_before(first)
+}
+
+test "a tie goes by the id as text, however the time is written" {
+  first = payment("10", "acme", "2027-01-05T11:00:00+01:00", 1)
+  second = payment("9", "acme", "2027-01-05T10:00:00Z", 1)
+  expect first.is_before(second) and not second.is_before(first)
+  expect not first.is_before(first)
+}
