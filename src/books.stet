@@ -5,6 +5,7 @@
 import maps
 import ./money { Cents }
 import ./payments { Account, Payment, PaymentKey, earlier_volume }
+import ./timeline { Timeline, amount_before }
 
 pub type OpenBooks {
   pub readonly payments: Map<PaymentKey, Payment> = Map(),
@@ -40,4 +41,43 @@ pub fn OpenBooks.record(edit self, payment: Payment) -> Bool {
   @payments[key] = payment
   @volumes.get_or_insert(payment.account(), 0) += payment.amount.units
   true
+}
+
+pub type ClosedBooks {
+  timelines: Map<Account, Timeline>,
+  pub readonly payments: ProofOnly<List<Payment>>,
+}
+  claim every payment in @payments { @timelines.has(payment.account()) }
+  claim every account, timeline in @timelines {
+    is_permutation(timeline.payments, @payments.filter(payment => payment.account() == account))
+  }
+
+pub fn OpenBooks.close(self) -> ClosedBooks {
+  claim result.payments == @payments.values()
+
+  payments = @payments.values()
+  groups = payments.group_by(payment => payment.account())
+  var timelines = Map<Account, Timeline>()
+  for account, group in groups { timelines[account] = Timeline(group) }
+  ClosedBooks { timelines, payments: proof_only(payments) }
+}
+
+// Returns the volume that decides this payment's tier.
+pub fn ClosedBooks.volume_before(self, payment: Payment) -> Cents {
+  claim result == earlier_volume(@payments, payment)
+
+  // Only the payment's own account counts, and sorting that doesn't change its sum.
+  spec same_account = @payments.filter(other => other.account() == payment.account())
+  prove earlier_volume(@payments, payment)
+      == same_account.sum(other => amount_before(other, payment)) by {
+    filter_sum(
+      @payments,
+      other => other.account() == payment.account(),
+      other => amount_before(other, payment),
+    )
+  }
+
+  timeline = @timelines.get(payment.account()) else return 0
+  proof permutation_sum(timeline.payments, same_account, other => amount_before(other, payment))
+  timeline.volume_before(payment)
 }

@@ -24,3 +24,20 @@ test "a merchant's payment id is only recorded once, even in another month" {
   expect not books.record(payment("1", "acme", "2027-02-05T10:00:00Z", 20))
   expect books.volumes.values() == [1000]
 }
+
+test "closed books go by clearing time, and not by arrival" {
+  arrivals = [
+    payment("late", "acme", "2027-01-20T10:00:00Z", 1),
+    payment("tie-b", "acme", "2027-01-10T10:00:00Z", 2),
+    payment("other", "bolt", "2027-01-02T10:00:00Z", 4),
+    payment("tie-a", "acme", "2027-01-10T10:00:00Z", 8),
+    payment("december", "acme", "2026-12-31T23:59:59Z", 16),
+    payment("early", "acme", "2027-01-01T00:00:00Z", 32),
+    payment("last-year", "acme", "2026-01-05T00:00:00Z", 64),
+  ]
+
+  var books = OpenBooks()
+  for each in arrivals { expect books.record(each) }
+  closed = books.close()
+  expect arrivals.map(each => closed.volume_before(each)) == [4200, 4000, 0, 3200, 0, 0, 0]
+}
