@@ -7,3 +7,37 @@ pub fn payment(id: Id, merchant: Id, cleared_at: Str, amount: Amount) -> Payment
   timestamp = time.Timestamp.parse(cleared_at) catch _ { panic("a sample's time is valid") }
   Payment { id, merchant, cleared_at: timestamp, amount }
 }
+
+// Generated payments come from a small world, so that they often share a month, a time or an id.
+pub data Sample { id: SampleId, merchant: Merchant, cleared: Cleared, cents: SampleCents }
+
+pub type SampleId = Int where 0 <= it <= 11
+pub type SampleCents = Int where 0 <= it <= 1500
+pub type Merchant = acme | bolt
+
+// A model can order these by `rank`, with no need to read a time.
+pub table Cleared | written: Str                | utc: Str               | month: Str | rank: Int {
+  first           | "2027-01-01T00:00:00Z"      | "2027-01-01T00:00:00Z" | "2027-01"  | 0
+  noon            | "2027-01-15T12:00:00Z"      | "2027-01-15T12:00:00Z" | "2027-01"  | 1
+  noon_in_paris   | "2027-01-15T13:00:00+01:00" | "2027-01-15T12:00:00Z" | "2027-01"  | 1
+  last            | "2027-02-01T08:59:59+09:00" | "2027-01-31T23:59:59Z" | "2027-01"  | 2
+  february        | "2027-02-01T00:00:00Z"      | "2027-02-01T00:00:00Z" | "2027-02"  | 3
+}
+
+pub fn Sample.payment(self) -> Payment {
+  payment("{@id}", @merchant.name, @cleared.written, Amount.units(@cents))
+}
+
+pub fn Sample.repeats(self, other: Sample) -> Bool {
+  @merchant == other.merchant and @id == other.id
+}
+
+// The spec's rule, worked out the slow way.
+pub fn Sample.earlier_cents(self, all: [Sample]) -> Int {
+  earlier = all.filter(
+    other => other.merchant == @merchant
+      and other.cleared.month == @cleared.month
+      and (other.cleared.rank, "{other.id}") < (@cleared.rank, "{@id}")
+  )
+  earlier.sum(other => Int(other.cents))
+}

@@ -1,0 +1,85 @@
+// The one task that owns the books, and the calls that workers make to it.
+//
+// Each call covers a whole batch, so a worker waits for the bookkeeper twice for each file.
+import server/mailbox
+import ./books { ClosedBooks, OpenBooks }
+import ./money { Cents }
+import ./payments { Account, Payment, PaymentKey, earlier_volume }
+
+pub type Request = record(Frozen<List<Payment>>) | close | look_up(Frozen<List<Payment>>)
+
+pub type Reply =
+  | recorded(repeats: List<PaymentKey>)
+  | closed(volumes: Map<Account, Cents>)
+  | earlier_volumes(List<Cents>)
+  | out_of_turn
+
+pub shared port Bookkeeper = mailbox.Mailbox<Request, Reply>
+
+type Books = open(OpenBooks) | closed(ClosedBooks)
+
+// Answers calls until this task is canceled.
+pub fn serve() {
+  var books = Books.open(OpenBooks())
+  mailbox.serve(Bookkeeper, request => books.answer(request))
+}
+
+fn Books.answer(edit self, request: Request) -> Reply {
+  // No volume is given out that a later batch could still change.
+  claim if old self is :open(_) { result is not :earlier_volumes(_) }
+  claim if old self is :closed(_) { identical(self, old self) }
+
+  claim if old self is :closed(closed) and request is :look_up(payments) {
+    result is :earlier_volumes(volumes)
+      and volumes.size == payments.value.size
+      and every at, payment in payments.value {
+        volumes[at] == earlier_volume(closed.payments, payment)
+      }
+  }
+
+  match request {
+    :record(payments) => {
+      if edit self is not :open(open) { return :out_of_turn }
+      var repeats = List<PaymentKey>()
+      for payment in payments.value {
+        if not open.record(payment) { repeats.push(payment.key()) }
+      }
+
+      :recorded(repeats)
+    }
+    :close => {
+      :open(open) = self else return :out_of_turn
+      volumes = open.volumes
+      self = :closed(open.close())
+      :closed(volumes)
+    }
+    :look_up(payments) => {
+      :closed(closed) = self else return :out_of_turn
+      :earlier_volumes(payments.value.map(payment => closed.volume_before(payment)))
+    }
+  }
+}
+
+fn call(take request: Request) -> Reply {
+  mailbox.call(Bookkeeper, request) catch _ {
+    panic("the bookkeeper outlasts its callers, and nothing cancels them")
+  }
+}
+
+// Enters a batch in the books. Returns the payments that were left out, as they were there already.
+pub fn record(payments: Frozen<List<Payment>>) -> List<PaymentKey> {
+  :recorded(repeats) = call(:record(payments)) else panic("no batch comes after the books close")
+  repeats
+}
+
+// Closes the books, once every batch is recorded. Returns each account's volume.
+pub fn close() -> Map<Account, Cents> {
+  :closed(volumes) = call(:close) else panic("the books are only closed once")
+  volumes
+}
+
+// Returns the volume that cleared before each of these payments.
+pub fn earlier_volumes(payments: Frozen<List<Payment>>) -> List<Cents> {
+  :earlier_volumes(volumes) = call(:look_up(payments)) else panic("the books are closed first")
+  volumes
+}
