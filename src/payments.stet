@@ -1,4 +1,5 @@
 // A payment, and which other payments count toward its tier.
+import csv
 import time { Timestamp, YearMonth }
 import ./money { Amount }
 
@@ -8,6 +9,7 @@ pub type Id = Text
     "can't be empty, or begin or end with a space"
 
 pub data Payment { id: Id, merchant: Id, cleared_at: Timestamp, amount: Amount }
+pub Payment is csv.Csv { id as "payment_id" }
 
 // What tells one payment from another. Two merchants may use the same id.
 pub data PaymentKey { merchant: Id, id: Id }

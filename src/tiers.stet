@@ -1,4 +1,5 @@
 // The table of tiers, and the fee that it sets for a payment.
+import csv
 import ./money { Amount, Cents }
 
 pub type Percent = Decimal(4) where 0 <= it <= 100
@@ -8,6 +9,7 @@ const million = 1_000_000
 
 // A tier applies once the month's volume has reached `from_volume`.
 pub data Tier { from_volume: Amount, percent: Percent, fixed_fee: Amount }
+pub Tier is csv.Csv
 
 pub fn Tier.fee(self, amount: Amount) -> Cents {
   // The percentage is rounded to the nearest cent, and half a cent goes up.
