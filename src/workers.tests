@@ -1,0 +1,137 @@
+import sim
+import ./samples { Sample }
+import ./tiers { Tier }
+
+const batch_header = "payment_id,merchant,cleared_at,amount\n"
+const priced_header = "payment_id,merchant,cleared_at,amount,earlier_volume,tier,fee\n"
+
+type FewWorkers = Int where 1 <= it <= 5
+
+// Prices these files, each of which takes a random time to read.
+fn run(files: Map<Text, Text>, workers: WorkerCount) -> Report {
+  schedule = Schedule([
+    Tier { from_volume: 0, percent: 3, fixed_fee: 0.10 },
+    Tier { from_volume: 10, percent: 2.5, fixed_fee: 0.10 },
+    Tier { from_volume: 15, percent: 1, fixed_fee: 0 },
+  ]) catch _ {
+    panic("these tiers are valid")
+  }
+
+  price_all(schedule, files.keys(), workers, name => {
+    _ = tasks.sleep(1ms * Sim.below(4))
+    files[name]
+  })
+}
+
+// The model's tier and fee under that schedule.
+fn tier_and_fee(sample: Sample, all: [Sample]) -> (Int, Int) {
+  match sample.earlier_cents(all) {
+    0..=999 => (1, (sample.cents * 30 + 500) / 1000 + 10)
+    1000..=1499 => (2, (sample.cents * 25 + 500) / 1000 + 10)
+    else => (3, (sample.cents * 10 + 500) / 1000)
+  }
+}
+
+fn dollars(cents: Int) -> Text { "{cents / 100}.{(cents % 100).zero_pad(2)}" }
+
+fn model_row(sample: Sample, all: [Sample]) -> Text {
+  (tier, fee) = tier_and_fee(sample, all)
+  "{sample.id},{sample.merchant.name},{sample.cleared.utc},{dollars(sample.cents)},"
+    + "{dollars(sample.earlier_cents(all))},{tier},{dollars(fee)}\n"
+}
+
+fn model_summary(all: [Sample]) -> Text {
+  var text = "merchant,month,payments,volume,fees\n"
+  for merchant in ["acme", "bolt"] {
+    for month in ["2027-01", "2027-02"] {
+      own = all.filter(sample => sample.merchant.name == merchant and sample.cleared.month == month)
+      if own.is_empty() { continue }
+      volume = own.sum(sample => Int(sample.cents))
+      fees = own.sum(sample => tier_and_fee(sample, all).1)
+      text += "{merchant},{month},{own.size},{dollars(volume)},{dollars(fees)}\n"
+    }
+  }
+
+  text
+}
+
+// The model knows nothing of files or workers, so matching it shows that they make no difference.
+test "any split, order and number of workers gives the model's answer" (
+  arrivals: List<(Sample, Name)>,
+  workers: FewWorkers,
+) {
+  var all = List<Sample>(), batches = Map<Text, List<Sample>>()
+  for (sample, name) in arrivals {
+    if all.any(other => other.repeats(sample)) { continue }  // Repeats have their own test.
+    all.push(sample)
+    batches.get_or_insert(name.name, []).push(sample)
+  }
+
+  var files = Map<Text, Text>()
+  for name, batch in batches { files[name] = batch_header + batch.map(input_row).join("") }
+  report = run(files, workers)
+
+  expect report.batches.map(file => file.name) == files.keys().sorted()
+  for file in report.batches {
+    expect file.text.value
+      == priced_header + batches[file.name].map(sample => model_row(sample, all)).join("")
+  }
+
+  expect report.summary == model_summary(all)
+}
+
+type Name = a | b | c | d
+
+fn input_row(sample: Sample) -> Text {
+  "{sample.id},{sample.merchant.name},{sample.cleared.written},{dollars(sample.cents)}\n"
+}
+
+fn batch_of(ids: [Str]) -> Text {
+  batch_header + ids.map(id => "{id},acme,2027-01-05T10:00:00Z,1\n").join("")
+}
+
+test "a repeated payment is refused in the same words, whichever worker meets it" {
+  files = Map.of_pairs([
+    (Text("c"), batch_of(["7", "8"])),
+    (Text("b"), batch_of(["1", "8"])),
+    (Text("a"), batch_of(["2", "7"])),
+  ])
+
+  workers = each(1, 3)
+  simulate(only: [], () => {
+    expect run(files, workers) fails Invalid {
+      reason: "payment 7 of acme appears more than once, in a, c",
+    }
+  })
+}
+
+test "a payment that's twice in one batch is refused" {
+  expect run(Map.of_pairs([(Text("a"), batch_of(["7", "7"]))]), 1) fails Invalid {
+    reason: "payment 7 of acme appears more than once, in a",
+  }
+}
+
+test "of two bad batches, the first by name is reported" {
+  files = Map.of_pairs([
+    (Text("c"), Text("")),
+    (Text("b"), batch_header + "1,acme,2027-01-05T10:00:00Z,-1\n"),
+    (Text("a"), batch_of(["2"])),
+  ])
+
+  workers = each(1, 3)
+  simulate(only: [], () => {
+    expect run(files, workers) fails Invalid { reason: "b: amount: must be at least 0, on line 2" }
+  })
+}
+
+test "each worker reads one batch at a time, beside the others" {
+  schedule = Schedule([Tier { from_volume: 0, percent: 3, fixed_fee: 0 }])
+  (workers, seconds) = each((1, 4), (2, 2), (4, 1))
+  started = Clock.monotonic()
+  _ = price_all(schedule, ["a", "b", "c", "d"], workers, name => {
+    _ = tasks.sleep(1s)
+    batch_of([name])
+  })
+
+  expect (Clock.monotonic() - started).seconds() == seconds
+}
