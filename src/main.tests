@@ -1,0 +1,132 @@
+// These tests run the real main on a simulated machine.
+import server/scenarios {
+  CommandResult, check_all_or_nothing, check_concurrent, read_file, run_command, write_file,
+}
+
+const tier_table = """
+  from_volume,percent,fixed_fee
+  0,2.9,0.30
+  1000,2.5,0.30
+  5000,2.0,0.10
+
+  """
+
+const monday = """
+  payment_id,merchant,cleared_at,amount
+  p3,acme,2027-01-04T16:00:00Z,100.00
+  p2,acme,2027-01-04T15:00:00Z,400.00
+
+  """
+
+// p1 arrives last, though it cleared first.
+const tuesday = """
+  payment_id,merchant,cleared_at,amount
+  p4,bolt,2027-01-05T09:00:00Z,50.00
+  p1,acme,2027-01-03T11:00:00Z,800.00
+
+  """
+
+fn with_tool(scene: fn()) {
+  scenarios.run(
+    main,
+    autostart: false,
+    files: [("tiers.csv", tier_table), ("in/mon.csv", monday), ("in/tue.csv", tuesday)],
+    scene,
+  )
+}
+
+fn price_into_out(arguments: Str) -> CommandResult {
+  run_command("--tiers tiers.csv --out out {arguments}")
+}
+
+fn failure(exit_code: Int, message: Str) -> CommandResult {
+  CommandResult { exit_code, stderr: "tier-pricer: {message}\n" }
+}
+
+test "it writes a priced file for each batch, and the summary" with scenarios {
+  arguments = each(
+    "in/mon.csv in/tue.csv",
+    "in/tue.csv in/mon.csv --workers 1",
+    "in/tue.csv in/mon.csv --workers 9223372036854775807",
+  )
+
+  with_tool(() => {
+    expect price_into_out(arguments) == CommandResult {}
+    expect read_file("out/priced/mon.csv") == """
+      payment_id,merchant,cleared_at,amount,earlier_volume,tier,fee
+      p3,acme,2027-01-04T16:00:00Z,100.00,1200.00,2,2.80
+      p2,acme,2027-01-04T15:00:00Z,400.00,800.00,1,11.90
+
+      """
+    expect read_file("out/priced/tue.csv") == """
+      payment_id,merchant,cleared_at,amount,earlier_volume,tier,fee
+      p4,bolt,2027-01-05T09:00:00Z,50.00,0.00,1,1.75
+      p1,acme,2027-01-03T11:00:00Z,800.00,0.00,1,23.50
+
+      """
+    expect read_file("out/summary.csv") == """
+      merchant,month,payments,volume,fees
+      acme,2027-01,3,1300.00,38.20
+      bolt,2027-01,1,50.00,1.75
+
+      """
+  })
+}
+
+test "an empty batch gets a priced file, even if it's named like the summary" with scenarios {
+  with_tool(() => {
+    write_file("summary.csv", "payment_id,merchant,cleared_at,amount\n")
+    expect price_into_out("summary.csv") == CommandResult {}
+    expect read_file("out/priced/summary.csv")
+      == "payment_id,merchant,cleared_at,amount,earlier_volume,tier,fee\n"
+    expect read_file("out/summary.csv") == "merchant,month,payments,volume,fees\n"
+  })
+}
+
+test "bad input exits with 1, and nothing is written" with scenarios {
+  with_tool(() => {
+    write_file("resent.csv", monday)
+    write_file("mon.csv", tuesday)
+    write_file("latin1.csv", [0xe9])
+    write_file("bad-tiers.csv", "from_volume,percent,fixed_fee\n10,1,0\n")
+    expect price_into_out("in/mon.csv resent.csv")
+      == failure(1, "payment p2 of acme appears more than once, in mon.csv, resent.csv")
+    expect price_into_out("in/mon.csv mon.csv") == failure(1, "two batches are named mon.csv")
+    expect price_into_out("in/mon.csv in/wed.csv")
+      == failure(1, "in/wed.csv: no such file or folder")
+    expect price_into_out("in/mon.csv latin1.csv") == failure(1, "latin1.csv: it isn't UTF-8 text")
+    expect run_command("--tiers bad-tiers.csv --out out in/mon.csv")
+      == failure(1, "bad-tiers.csv: the first tier must be from a volume of 0")
+    expect read_file("out/priced/mon.csv") is none and read_file("out/summary.csv") is none
+  })
+}
+
+test "a wrong command line exits with 2" with scenarios {
+  with_tool(() => {
+    expect price_into_out("")
+      == failure(2, "too few arguments for BATCH...: expected at least 1 (see --help)")
+    expect price_into_out("in/mon.csv --workers 0")
+      == failure(2, "--workers must be at least 1 (see --help)")
+  })
+}
+
+test "a folder that has files in it is left alone" with scenarios {
+  with_tool(() => {
+    expect run_command("--tiers tiers.csv --out in in/mon.csv")
+      == failure(3, "can't save the output: in: it already exists")
+    expect read_file("in/mon.csv") == monday and read_file("in/summary.csv") is none
+  })
+}
+
+test "whatever fails, all of the output is there or none of it" with scenarios {
+  with_tool(() => check_all_or_nothing("--tiers tiers.csv --out out in/mon.csv in/tue.csv"))
+}
+
+test "two runs into one folder don't mix their files" with scenarios {
+  with_tool(
+    () => check_concurrent(
+      "--tiers tiers.csv --out out in/mon.csv",
+      "--tiers tiers.csv --out out in/mon.csv in/tue.csv",
+    )
+  )
+}
