@@ -1,0 +1,97 @@
+#!/usr/bin/env python3
+"""Runs the built program, $PROGRAM, on a month's worth of clearing files.
+
+The same payments are split into batches in different ways and priced with different numbers of
+workers. Each run has to match, byte for byte, an answer that's worked out here from the spec.
+"""
+import os
+import random
+import subprocess
+import time
+from collections import defaultdict, namedtuple
+from datetime import datetime, timedelta
+from decimal import ROUND_HALF_UP, Decimal
+from pathlib import Path
+
+PAYMENT_COUNT = 300_000
+CENT = Decimal("0.01")
+TIERS = [("0", "2.9", "0.30"), ("10000", "2.55", "0.30"), ("100000", "1.9875", "0.10")]
+BATCH_HEADER = "payment_id,merchant,cleared_at,amount"
+
+Payment = namedtuple("Payment", "id merchant cleared_at amount")
+
+
+def make_payments(rng):
+    """A few merchants have most of the payments. Times are whole minutes, so that many tie."""
+    start = datetime(2026, 12, 29)
+    times = [f"{start + timedelta(minutes=n):%Y-%m-%dT%H:%M:%SZ}" for n in range(36 * 24 * 60)]
+    return [
+        Payment(
+            id=f"p{number}",
+            merchant=f"m{int(2000 ** rng.random())}",
+            cleared_at=rng.choice(times),
+            amount=rng.randrange(50_000) * CENT,
+        )
+        for number in range(PAYMENT_COUNT)
+    ]
+
+
+def batch_row(payment):
+    return ",".join(map(str, payment))
+
+
+def price(payments):
+    """Returns each payment's priced row by its id, and the summary's rows."""
+    rows = {}
+    totals = defaultdict(lambda: (0, 0 * CENT, 0 * CENT))
+    for payment in sorted(payments, key=lambda payment: (payment.cleared_at, payment.id)):
+        account = (payment.merchant, payment.cleared_at[:7])
+        count, volume, fees = totals[account]
+        tier = sum(volume >= Decimal(from_volume) for from_volume, _, _ in TIERS)
+        _, percent, fixed_fee = map(Decimal, TIERS[tier - 1])
+        fee = (payment.amount * percent / 100).quantize(CENT, ROUND_HALF_UP) + fixed_fee
+        rows[payment.id] = f"{batch_row(payment)},{volume},{tier},{fee}"
+        totals[account] = (count + 1, volume + payment.amount, fees + fee)
+
+    return rows, [",".join(map(str, account + totals[account])) for account in sorted(totals)]
+
+
+def csv_text(header, rows):
+    return "".join(f"{row}\n" for row in [header, *rows])
+
+
+def check_run(payments, rows, summary, batch_count, workers):
+    folder = Path(f"{batch_count}-batches-{workers}-workers")
+    folder.mkdir()
+    batches = {f"{number}.csv": payments[number::batch_count] for number in range(batch_count)}
+    for name, batch in batches.items():
+        (folder / name).write_text(csv_text(BATCH_HEADER, map(batch_row, batch)))
+
+    out = folder / "out"
+    command = [os.environ["PROGRAM"], "--tiers", "tiers.csv", "--out", out, f"--workers={workers}"]
+    started = time.monotonic()
+    subprocess.run(command + [folder / name for name in batches], check=True)
+    print(f"{folder}: {time.monotonic() - started:.2f} s")
+
+    assert sorted(os.listdir(out / "priced")) == sorted(batches)
+    for name, batch in batches.items():
+        expected = csv_text(
+            f"{BATCH_HEADER},earlier_volume,tier,fee", (rows[payment.id] for payment in batch)
+        )
+        assert (out / "priced" / name).read_text() == expected, f"{out}: {name} is wrong"
+
+    expected = csv_text("merchant,month,payments,volume,fees", summary)
+    assert (out / "summary.csv").read_text() == expected, f"{out}: the summary is wrong"
+
+
+def main():
+    rng = random.Random(2027)
+    Path("tiers.csv").write_text(csv_text("from_volume,percent,fixed_fee", map(",".join, TIERS)))
+    payments = make_payments(rng)
+    rows, summary = price(payments)
+    for batch_count, workers in [(1, 1), (60, 1), (60, 4), (500, 500)]:
+        rng.shuffle(payments)
+        check_run(payments, rows, summary, batch_count, workers)
+
+
+main()
