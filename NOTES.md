@@ -24,3 +24,19 @@
 5. Each merchant's summary equals the sum of its priced payments.
 6. The answer is the same however the files are split or ordered, and with any number of workers.
 7. A run leaves all of its output or none of it.
+
+## Other rules that a user would notice
+- One bad row or unreadable file stops the whole run, since skipping a payment could change other
+  fees. If several batches are bad, the first by name is reported.
+- A priced file has its batch's file name, so two batches with one name are refused, even from
+  different folders.
+- A priced file keeps its batch's order of rows, gives times in UTC, and leaves out other columns.
+- The summary is sorted by merchant, byte by byte, and then by month. A run may cover several months.
+- Ids and merchants are compared exactly, so `Acme` isn't `acme`. One that's empty, or begins or ends
+  with a space, is refused.
+- Ids and merchants are written unaltered, so a spreadsheet may take one that starts with `=` for a
+  formula.
+- Clearing times are compared to the nanosecond.
+- A payment of 0.00 is priced like any other, so it pays the fixed part.
+- One amount can be up to 92,233,720,368,547,758.07. Totals can go beyond that.
+- The folder that holds `--out` has to exist.
