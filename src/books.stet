@@ -69,13 +69,7 @@ pub fn ClosedBooks.volume_before(self, payment: Payment) -> Cents {
   // Only the payment's own account counts, and sorting that doesn't change its sum.
   spec same_account = @payments.filter(other => other.account() == payment.account())
   prove earlier_volume(@payments, payment)
-      == same_account.sum(other => amount_before(other, payment)) by {
-    filter_sum(
-      @payments,
-      other => other.account() == payment.account(),
-      other => amount_before(other, payment),
-    )
-  }
+    == same_account.sum(other => amount_before(other, payment))
 
   timeline = @timelines.get(payment.account()) else return 0
   proof permutation_sum(timeline.payments, same_account, other => amount_before(other, payment))

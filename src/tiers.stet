@@ -48,8 +48,6 @@ pub fn Schedule.new(take tiers: List<Tier>) -> Schedule {
 
   if tiers.is_empty() or tiers[0].from_volume != 0 { fail Flaw.no_base_tier }
   for at in 1..tiers.size {
-    invariant is_valid(tiers[..at])
-
     low = tiers[at - 1]
     high = tiers[at]
     if high.from_volume <= low.from_volume { fail Flaw.unsorted }
