@@ -29,6 +29,17 @@ fn Books.answer(edit self, request: Request) -> Reply {
   claim if old self is :open(_) { result is not :earlier_volumes(_) }
   claim if old self is :closed(_) { identical(self, old self) }
 
+  // A batch with no repeats goes into the books whole, and closing them loses nothing.
+  claim if old self is :open(before) and request is :record(payments) {
+    self is :open(after)
+      and result is :recorded(repeats)
+      and (repeats.size > 0 or after.payments.values() == before.payments.values() + payments.value)
+  }
+
+  claim if old self is :open(open) and request is :close {
+    self is :closed(closed) and closed.payments == open.payments.values()
+  }
+
   claim if old self is :closed(closed) and request is :look_up(payments) {
     result is :earlier_volumes(volumes)
       and volumes.size == payments.value.size

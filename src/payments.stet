@@ -19,9 +19,15 @@ pub PaymentKey is Ordered
 pub data Account { merchant: Id, month: YearMonth }
 pub Account is Ordered
 
-pub fn Payment.key(self) -> PaymentKey { PaymentKey { merchant: @merchant, id: @id } }
+pub fn Payment.key(self) -> PaymentKey {
+  claim result.merchant == @merchant and result.id == @id
+
+  PaymentKey { merchant: @merchant, id: @id }
+}
 
 pub fn Payment.account(self) -> Account {
+  claim result.merchant == @merchant
+
   Account { merchant: @merchant, month: time.date(@cleared_at.moment()).year_month() }
 }
 
