@@ -36,7 +36,8 @@
   with a space, is refused.
 - Ids and merchants are written unaltered, so a spreadsheet may take one that starts with `=` for a
   formula.
-- Clearing times are compared to the nanosecond.
+- Clearing times are compared to the nanosecond. A leap second counts as the next second, which is
+  in the next month.
 - A payment of 0.00 is priced like any other, so it pays the fixed part.
 - One amount can be up to 92,233,720,368,547,758.07. Totals can go beyond that.
 - The folder that holds `--out` has to exist.

@@ -1,6 +1,6 @@
 // A payment, and which other payments count toward its tier.
 import csv
-import time { Timestamp, YearMonth }
+import time { Date, Timestamp, YearMonth }
 import ./money { Amount }
 
 // A stray space would silently split a merchant's volume in two, or hide a repeated payment.
@@ -28,6 +28,11 @@ pub fn Payment.key(self) -> PaymentKey {
 pub fn Payment.account(self) -> Account {
   claim result.merchant == @merchant
 
+  // Its month is the one calendar month that the payment cleared in.
+  claim every month: YearMonth { (result.month == month) == falls_in(@cleared_at, month) } by {
+    date_has_its_month(@cleared_at, month)
+  }
+
   Account { merchant: @merchant, month: time.date(@cleared_at.moment()).year_month() }
 }
 
@@ -43,9 +48,35 @@ pub spec fn earlier_volume(all: [Payment], payment: Payment) -> Int {
 
 pub spec fn counts_toward(other: Payment, payment: Payment) -> Bool {
   other.merchant == payment.merchant
-    and other.account().month == payment.account().month
+    and is_same_month(other.cleared_at, payment.cleared_at)
     and (other.cleared_at < payment.cleared_at
       or (other.cleared_at == payment.cleared_at and other.id < payment.id))
+}
+
+pub spec fn is_same_month(one: Timestamp, another: Timestamp) -> Bool {
+  any month: YearMonth { falls_in(one, month) and falls_in(another, month) }
+}
+
+// A month begins at midnight UTC on its first day, and lasts for its number of days.
+pub spec fn falls_in(instant: Timestamp, month: YearMonth) -> Bool {
+  first_day = time.epoch_day(Date { year: month.year, month: month.month, day: 1 })
+  days = time.month_length(month.year, month.month)
+  (seconds, _) = instant.to_parts()
+  first_day * 86_400 <= seconds < (first_day + days) * 86_400
+}
+
+proof fn date_has_its_month(instant: Timestamp, month: YearMonth) {
+  claim (time.date(instant.moment()).year_month() == month) == falls_in(instant, month)
+
+  date = time.date(instant.moment())
+  day = instant.to_parts().0.floor_div(86_400)
+  first = Date { year: month.year, month: month.month, day: 1 }
+  last = Date { ..first, day: time.month_length(month.year, month.month) }
+  prove date == time.date_of_epoch_day(day)
+  time.date_round_trip_from_day(day)
+  time.epoch_day_is_monotonic(date, first)
+  time.epoch_day_is_monotonic(last, date)
+  prove time.epoch_day(last) == time.epoch_day(first) + last.day - 1
 }
 
 pub proof fn arrival_order_is_ignored(one: [Payment], another: [Payment], payment: Payment) {
@@ -60,6 +91,13 @@ pub proof fn others_are_ignored(all: [Payment], added: Payment, payment: Payment
   require added == payment
     or added.cleared_at > payment.cleared_at
     or added.merchant != payment.merchant
+
+  claim earlier_volume(all + [added], payment) == earlier_volume(all, payment)
+}
+
+// No merchant keeps a discount from volume that's over a month old.
+pub proof fn old_volume_is_ignored(all: [Payment], added: Payment, payment: Payment) {
+  require payment.cleared_at.to_parts().0 - added.cleared_at.to_parts().0 >= 31 * 86_400
 
   claim earlier_volume(all + [added], payment) == earlier_volume(all, payment)
 }

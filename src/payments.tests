@@ -11,6 +11,30 @@ test "a month is the calendar month in UTC" {
   expect month_of("9999-12-31T23:59:59Z") == "9999-12"
 }
 
+test "February has a 29th day in just the leap years" {
+  expect month_of("2028-02-29T00:00:00Z") == "2028-02"
+  expect month_of("2028-02-29T23:59:59.999999999Z") == "2028-02"
+  expect month_of("2028-03-01T00:30:00+01:00") == "2028-02"
+  expect month_of("2028-02-29T19:00:00-05:00") == "2028-03"
+  expect month_of("2028-02-28T19:00:00-05:00") == "2028-02"
+  expect month_of("2027-02-28T19:00:00-05:00") == "2027-03"
+  expect month_of("2000-02-28T19:00:00-05:00") == "2000-02"
+  expect month_of("2100-02-28T19:00:00-05:00") == "2100-03"
+}
+
+// This needs no calendar, since a minute before any month's start is in the month before.
+test "each month begins where the one before it ends" {
+  months = List.filled_by(10_000 * 12, at => "{(at / 12).zero_pad(4)}-{(at % 12 + 1).zero_pad(2)}")
+  for at in 1..months.size {
+    expect month_of("{months[at]}-01T00:00:00Z") == months[at]
+    expect month_of("{months[at]}-01T00:00:59.999999999+00:01") == months[at - 1]
+  }
+}
+
+test "a leap second counts as the next second, so it's in the next month" {
+  expect month_of("2016-12-31T23:59:60Z") == "2017-01"
+}
+
 test "clearing time orders payments, to the nanosecond" {
   first = payment("z", "acme", "2027-01-05T10:00:00.000000001Z", 1)
   second = payment("a", "acme", "2027-01-05T10:00:00.000000002Z", 1)

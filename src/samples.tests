@@ -22,6 +22,9 @@ pub table Cleared | written: Str                | utc: Str               | month
   noon_in_paris   | "2027-01-15T13:00:00+01:00" | "2027-01-15T12:00:00Z" | "2027-01"  | 1
   last            | "2027-02-01T08:59:59+09:00" | "2027-01-31T23:59:59Z" | "2027-01"  | 2
   february        | "2027-02-01T00:00:00Z"      | "2027-02-01T00:00:00Z" | "2027-02"  | 3
+  leap_february   | "2028-02-01T00:00:00Z"      | "2028-02-01T00:00:00Z" | "2028-02"  | 4
+  leap_day        | "2028-03-01T08:59:59+09:00" | "2028-02-29T23:59:59Z" | "2028-02"  | 5
+  march           | "2028-02-29T19:00:00-05:00" | "2028-03-01T00:00:00Z" | "2028-03"  | 6
 }
 
 pub fn Sample.payment(self) -> Payment {

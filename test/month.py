@@ -22,9 +22,12 @@ Payment = namedtuple("Payment", "id merchant cleared_at amount")
 
 
 def make_payments(rng):
-    """A few merchants have most of the payments. Times are whole minutes, so that many tie."""
-    start = datetime(2026, 12, 29)
-    times = [f"{start + timedelta(minutes=n):%Y-%m-%dT%H:%M:%SZ}" for n in range(36 * 24 * 60)]
+    """A few merchants have most of the payments. Times are whole minutes, so that many tie.
+
+    They run from the end of one year to just past a leap day.
+    """
+    start = datetime(2027, 12, 29)
+    times = [f"{start + timedelta(minutes=n):%Y-%m-%dT%H:%M:%SZ}" for n in range(65 * 24 * 60)]
     return [
         Payment(
             id=f"p{number}",
