@@ -2,9 +2,9 @@
 //
 // Each call covers a whole batch, so a worker waits for the bookkeeper twice for each file.
 import server/mailbox
-import ./books { ClosedBooks, OpenBooks }
+import ./books { ClosedBooks, OpenBooks, firsts_in, repeats_in }
 import ./money { Cents }
-import ./payments { Account, Payment, PaymentKey, earlier_volume }
+import ./payments { Account, Payment, PaymentKey, earlier_volume, has_no_repeats }
 
 pub type Request = record(Frozen<List<Payment>>) | close | look_up(Frozen<List<Payment>>)
 
@@ -36,6 +36,16 @@ fn Books.answer(edit self, request: Request) -> Reply {
       and (repeats.size > 0 or after.payments.values() == before.payments.values() + payments.value)
   }
 
+  // It reports just the payments that it has seen before, and takes all the others.
+  claim if old self is :open(before) and request is :record(payments) {
+    seen = before.payments.values()
+    self is :open(after)
+      and after.payments.values() == seen + firsts_in(payments.value, seen)
+      and result is :recorded(repeats)
+      and repeats == repeats_in(payments.value, seen).map(payment => payment.key())
+      and repeats.is_empty() == has_no_repeats(seen + payments.value)
+  }
+
   claim if old self is :open(open) and request is :close {
     self is :closed(closed) and closed.payments == open.payments.values()
   }
@@ -51,12 +61,7 @@ fn Books.answer(edit self, request: Request) -> Reply {
   match request {
     :record(payments) => {
       if edit self is not :open(open) { return :out_of_turn }
-      var repeats = List<PaymentKey>()
-      for payment in payments.value {
-        if not open.record(payment) { repeats.push(payment.key()) }
-      }
-
-      :recorded(repeats)
+      :recorded(open.record_batch(payments.value))
     }
     :close => {
       :open(open) = self else return :out_of_turn

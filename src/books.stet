@@ -4,13 +4,17 @@
 // and only closed books can say what volume came before a payment.
 import maps
 import ./money { Cents }
-import ./payments { Account, Payment, PaymentKey, earlier_volume }
+import ./payments { Account, Payment, PaymentKey, earlier_volume, has_no_repeats, is_repeat }
 import ./timeline { Timeline, amount_before }
 
 pub type OpenBooks {
   pub readonly payments: Map<PaymentKey, Payment> = Map(),
   pub readonly volumes: Map<Account, Cents> = Map(),
 }
+  // No payment is in the books twice.
+  claim every key, payment in @payments { payment.key() == key }
+  claim has_no_repeats(@payments.values())
+
   // An account's tracked volume is the sum of its payments.
   claim every account: Account {
     (@volumes.get(account) else 0)
@@ -30,6 +34,7 @@ pub fn OpenBooks.new() -> OpenBooks {
 // Returns false, and changes nothing, if the merchant already has a payment with this id.
 pub fn OpenBooks.record(edit self, payment: Payment) -> Bool {
   claim result == not (old @payments).has(payment.key())
+  claim result == not is_repeat(payment, old @payments.values())
   claim if result {
     @payments.has(payment.key()) and @payments.values() == old @payments.values() + [payment]
   } else {
@@ -41,6 +46,45 @@ pub fn OpenBooks.record(edit self, payment: Payment) -> Bool {
   @payments[key] = payment
   @volumes.get_or_insert(payment.account(), 0) += payment.amount.units
   true
+}
+
+// Returns the payments that were left out, as they were there already.
+pub fn OpenBooks.record_batch(edit self, batch: [Payment]) -> List<PaymentKey> {
+  claim result == repeats_in(batch, old @payments.values()).map(payment => payment.key())
+  claim @payments.values() == old @payments.values() + firsts_in(batch, old @payments.values())
+  claim result.is_empty() == has_no_repeats(old @payments.values() + batch)
+  claim if result.is_empty() { @payments.values() == old @payments.values() + batch }
+
+  spec seen = @payments.values()
+  var repeats = List<PaymentKey>()
+  for at, payment in batch {
+    invariant repeats == repeats_in(batch[..at], seen).map(repeat => repeat.key())
+    invariant @payments.values() == seen + firsts_in(batch[..at], seen)
+    invariant every other: Payment {
+      is_repeat(other, @payments.values()) == is_repeat(other, seen + batch[..at])
+    }
+
+    invariant repeats.is_empty() == has_no_repeats(seen + batch[..at])
+    invariant if repeats.is_empty() { @payments.values() == seen + batch[..at] }
+
+    if not @record(payment) { repeats.push(payment.key()) }
+  }
+
+  repeats
+}
+
+// The payments of a batch that repeat one that was seen before it, or an earlier one of its own.
+pub spec fn repeats_in(batch: [Payment], seen: [Payment]) -> [Payment] {
+  last = batch.last() else return []
+  earlier = batch[..batch.size - 1]
+  repeats_in(earlier, seen) + if is_repeat(last, seen + earlier) { [last] } else { [] }
+}
+
+// The rest of the batch.
+pub spec fn firsts_in(batch: [Payment], seen: [Payment]) -> [Payment] {
+  last = batch.last() else return []
+  earlier = batch[..batch.size - 1]
+  firsts_in(earlier, seen) + if is_repeat(last, seen + earlier) { [] } else { [last] }
 }
 
 pub type ClosedBooks {

@@ -25,6 +25,17 @@ test "a merchant's payment id is only recorded once, even in another month" {
   expect books.volumes.values() == [1000]
 }
 
+test "a batch's repeats are reported in order, and its other payments are recorded" {
+  known = payment("1", "acme", "2027-01-05T10:00:00Z", 1)
+  fresh = payment("2", "acme", "2027-01-05T10:00:00Z", 2)
+  elsewhere = payment("1", "bolt", "2027-01-05T10:00:00Z", 4)
+  var books = OpenBooks()
+  expect books.record_batch([known]).is_empty()
+  expect books.record_batch([fresh, Payment { ..fresh, amount: 8 }, known, elsewhere, known])
+    == [fresh.key(), known.key(), known.key()]
+  expect books.payments.values() == [known, fresh, elsewhere]
+}
+
 test "closed books go by clearing time, and not by arrival" {
   arrivals = [
     payment("late", "acme", "2027-01-20T10:00:00Z", 1),

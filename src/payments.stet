@@ -40,6 +40,17 @@ pub fn Payment.is_before(self, other: Payment) -> Bool {
   (@cleared_at, @id[..]) < (other.cleared_at, other.id[..])
 }
 
+// Whether the merchant already has a payment with this id, whatever its time and amount.
+pub spec fn is_repeat(payment: Payment, seen: [Payment]) -> Bool {
+  any other in seen {
+    other.merchant == payment.merchant and other.id == payment.id
+  }
+}
+
+pub spec fn has_no_repeats(all: [Payment]) -> Bool {
+  all.all_distinct(payment => (payment.merchant, payment.id))
+}
+
 // The spec's rule: the volume of the merchant's payments that cleared earlier in the same month,
 // with ties broken by id.
 pub spec fn earlier_volume(all: [Payment], payment: Payment) -> Int {
