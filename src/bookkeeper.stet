@@ -4,7 +4,7 @@
 import server/mailbox
 import ./books { ClosedBooks, OpenBooks, firsts_in, repeats_in }
 import ./money { Cents }
-import ./payments { Account, Payment, PaymentKey, earlier_volume, has_no_repeats }
+import ./payments { Account, Payment, PaymentKey, are_volumes_of, earlier_volume, has_no_repeats }
 
 pub type Request = record(Frozen<List<Payment>>) | close | look_up(Frozen<List<Payment>>)
 
@@ -48,6 +48,11 @@ fn Books.answer(edit self, request: Request) -> Reply {
 
   claim if old self is :open(open) and request is :close {
     self is :closed(closed) and closed.payments == open.payments.values()
+  }
+
+  // Closing gives the volume of each account that has a payment, and of no other.
+  claim if old self is :open(open) and request is :close {
+    result is :closed(volumes) and are_volumes_of(volumes, open.payments.values())
   }
 
   claim if old self is :closed(closed) and request is :look_up(payments) {

@@ -15,7 +15,11 @@ pub type OpenBooks {
   claim every key, payment in @payments { payment.key() == key }
   claim has_no_repeats(@payments.values())
 
-  // An account's tracked volume is the sum of its payments.
+  // Only an account that has a payment is tracked, and its volume is the sum of its payments.
+  claim every account: Account {
+    @volumes.has(account) == @payments.values().any(payment => payment.account() == account)
+  }
+
   claim every account: Account {
     (@volumes.get(account) else 0)
       == maps.sum(@payments, payment => if payment.account() == account {

@@ -1,7 +1,7 @@
 // A payment, and which other payments count toward its tier.
 import csv
 import time { Date, Timestamp, YearMonth }
-import ./money { Amount }
+import ./money { Amount, Cents }
 
 // A stray space would silently split a merchant's volume in two, or hide a repeated payment.
 pub type Id = Text
@@ -49,6 +49,14 @@ pub spec fn is_repeat(payment: Payment, seen: [Payment]) -> Bool {
 
 pub spec fn has_no_repeats(all: [Payment]) -> Bool {
   all.all_distinct(payment => (payment.merchant, payment.id))
+}
+
+pub spec fn are_volumes_of(volumes: Map<Account, Cents>, all: [Payment]) -> Bool {
+  every account: Account {
+    own = all.filter(payment => payment.account() == account)
+    volumes.has(account) == (own.size > 0)
+      and (volumes.get(account) else 0) == own.sum(payment => payment.amount.units)
+  }
 }
 
 // The spec's rule: the volume of the merchant's payments that cleared earlier in the same month,
