@@ -56,7 +56,8 @@ one worker or 3.7 s with four. Most of that 3.7 s is the bookkeeper's, which mor
 
 ## What's checked on every run
 
-Before anything is saved, each merchant's summary has to have the volume that the bookkeeper tracked.
+Before anything is saved, each merchant's summary has to have the count, the volume and the fees that
+the bookkeeper works out from its books.
 
 ## What's only tested
 

@@ -4,13 +4,15 @@
 import server/mailbox
 import ./books { ClosedBooks, OpenBooks, firsts_in, repeats_in }
 import ./money { Cents }
-import ./payments { Account, Payment, PaymentKey, are_volumes_of, earlier_volume, has_no_repeats }
+import ./payments { Account, Payment, PaymentKey, earlier_volume, has_no_repeats }
+import ./pricing { Totals, are_totals_due }
+import ./tiers { Schedule }
 
-pub type Request = record(Frozen<List<Payment>>) | close | look_up(Frozen<List<Payment>>)
+pub type Request = record(Frozen<List<Payment>>) | close(Schedule) | look_up(Frozen<List<Payment>>)
 
 pub type Reply =
   | recorded(repeats: List<PaymentKey>)
-  | closed(volumes: Map<Account, Cents>)
+  | closed(totals: Map<Account, Totals>)
   | earlier_volumes(List<Cents>)
   | out_of_turn
 
@@ -46,13 +48,13 @@ fn Books.answer(edit self, request: Request) -> Reply {
       and repeats.is_empty() == has_no_repeats(seen + payments.value)
   }
 
-  claim if old self is :open(open) and request is :close {
+  claim if old self is :open(open) and request is :close(_) {
     self is :closed(closed) and closed.payments == open.payments.values()
   }
 
-  // Closing gives the volume of each account that has a payment, and of no other.
-  claim if old self is :open(open) and request is :close {
-    result is :closed(volumes) and are_volumes_of(volumes, open.payments.values())
+  // Closing gives the count, volume and fees of each account that has a payment, and of no other.
+  claim if old self is :open(open) and request is :close(schedule) {
+    result is :closed(totals) and are_totals_due(totals, schedule, open.payments.values())
   }
 
   claim if old self is :closed(closed) and request is :look_up(payments) {
@@ -68,11 +70,12 @@ fn Books.answer(edit self, request: Request) -> Reply {
       if edit self is not :open(open) { return :out_of_turn }
       :recorded(open.record_batch(payments.value))
     }
-    :close => {
+    :close(schedule) => {
       :open(open) = self else return :out_of_turn
-      volumes = open.volumes
-      self = :closed(open.close())
-      :closed(volumes)
+      closed = open.close()
+      totals = closed.totals(schedule)
+      self = :closed(closed)
+      :closed(totals)
     }
     :look_up(payments) => {
       :closed(closed) = self else return :out_of_turn
@@ -93,10 +96,10 @@ pub fn record(payments: Frozen<List<Payment>>) -> List<PaymentKey> {
   repeats
 }
 
-// Closes the books, once every batch is recorded. Returns each account's volume.
-pub fn close() -> Map<Account, Cents> {
-  :closed(volumes) = call(:close) else panic("the books are only closed once")
-  volumes
+// Closes the books, once every batch is recorded. Returns what each account's summary should be.
+pub fn close(schedule: Schedule) -> Map<Account, Totals> {
+  :closed(totals) = call(:close(schedule)) else panic("the books are only closed once")
+  totals
 }
 
 // Returns the volume that cleared before each of these payments.

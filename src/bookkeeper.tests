@@ -1,6 +1,6 @@
 import concurrency_check
 import tasks
-import ./samples { Sample, payment }
+import ./samples { Sample, payment, three_tiers }
 
 type Step = record(List<Sample>) | close | look_up(List<Sample>)
 type Steps = List<Step> where it.size <= 4
@@ -8,7 +8,7 @@ type Steps = List<Step> where it.size <= 4
 fn Step.request(self) -> Request {
   match self {
     :record(batch) => :record(Frozen.of(batch.map(Sample.payment)))
-    :close => :close
+    :close => :close(three_tiers())
     :look_up(batch) => :look_up(Frozen.of(batch.map(Sample.payment)))
   }
 }
@@ -32,12 +32,15 @@ fn Model.answer(edit self, step: Step) -> Reply {
     }
     :close if not @is_closed => {
       @is_closed = true
-      var volumes = Map<Account, Cents>()
+      var totals = Map<Account, Totals>()
       for sample in @recorded {
-        volumes.get_or_insert(sample.payment().account(), 0) += sample.cents
+        edit own = totals.get_or_insert(sample.payment().account(), Totals {})
+        own.payments += 1
+        own.volume += sample.cents
+        own.fees += sample.tier_and_fee(@recorded).1
       }
 
-      :closed(volumes)
+      :closed(totals)
     }
     :look_up(batch) if @is_closed =>
       :earlier_volumes(batch.map(sample => Cents(sample.earlier_cents(@recorded))))
@@ -72,7 +75,7 @@ test "a batch that arrives later counts toward one that arrived earlier"
     expect record(Frozen.of(late)).is_empty()
     expect call(:look_up(Frozen.of(late))) is :out_of_turn
     expect record(Frozen.of(early)).is_empty()
-    expect close().values() == [600]
+    expect close(three_tiers()).values() == [Totals { payments: 2, volume: 600, fees: 38 }]
     expect earlier_volumes(Frozen.of(late)) == [500]
     expect call(:record(Frozen.of(early))) is :out_of_turn
   }, serve)

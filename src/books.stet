@@ -4,7 +4,11 @@
 // and only closed books can say what volume came before a payment.
 import maps
 import ./money { Cents }
-import ./payments { Account, Payment, PaymentKey, earlier_volume, has_no_repeats, is_repeat }
+import ./payments {
+  Account, Payment, PaymentKey, are_volumes_of, earlier_volume, has_no_repeats, is_repeat,
+}
+import ./pricing { Totals, are_own_totals, are_totals_due, fee_due }
+import ./tiers { Schedule }
 import ./timeline { Timeline, amount_before }
 
 pub type OpenBooks {
@@ -93,8 +97,12 @@ pub spec fn firsts_in(batch: [Payment], seen: [Payment]) -> [Payment] {
 
 pub type ClosedBooks {
   timelines: Map<Account, Timeline>,
+  volumes: Map<Account, Cents>,
   pub readonly payments: ProofOnly<List<Payment>>,
 }
+  claim has_no_repeats(@payments)
+  claim are_volumes_of(@volumes, @payments)
+  claim every account, _ in @timelines { @volumes.has(account) }
   claim every payment in @payments { @timelines.has(payment.account()) }
   claim every account, timeline in @timelines {
     is_permutation(timeline.payments, @payments.filter(payment => payment.account() == account))
@@ -107,19 +115,75 @@ pub fn OpenBooks.close(self) -> ClosedBooks {
   groups = payments.group_by(payment => payment.account())
   var timelines = Map<Account, Timeline>()
   for account, group in groups { timelines[account] = Timeline(group) }
-  ClosedBooks { timelines, payments: proof_only(payments) }
+  ClosedBooks { timelines, volumes: @volumes, payments: proof_only(payments) }
 }
 
 // Returns the volume that decides this payment's tier.
 pub fn ClosedBooks.volume_before(self, payment: Payment) -> Cents {
   claim result == earlier_volume(@payments, payment)
 
-  // Only the payment's own account counts, and sorting that doesn't change its sum.
-  spec same_account = @payments.filter(other => other.account() == payment.account())
-  prove earlier_volume(@payments, payment)
+  proof only_own_account_counts(self, payment)
+  timeline = @timelines.get(payment.account()) else return 0
+  timeline.volume_before(payment)
+}
+
+// Returns what each account's priced payments should add up to. It's worked out from the books
+// alone, so it can show that a payment was lost or mispriced on its way through a worker.
+pub fn ClosedBooks.totals(self, schedule: Schedule) -> Map<Account, Totals> {
+  claim are_totals_due(result, schedule, @payments)
+
+  var totals = Map<Account, Totals>()
+  for account, _ in @timelines {
+    invariant every each: Account {
+      totals.has(each) == (@timelines.has(each) and not _rest.has(each))
+    }
+
+    invariant every each, found in totals { are_own_totals(found, each, schedule, @payments) }
+
+    totals[account] = @totals_of(account, schedule)
+  }
+
+  prove every account: Account { @timelines.has(account) == @volumes.has(account) }
+  totals
+}
+
+fn ClosedBooks.totals_of(self, account: Account, schedule: Schedule) -> Totals {
+  require @timelines.has(account)
+
+  claim are_own_totals(result, account, schedule, @payments)
+
+  timeline = @timelines[account]
+  spec own = @payments.filter(payment => payment.account() == account)
+  prove own.all_distinct(payment => payment.id)
+  prove timeline.payments.all_distinct(payment => payment.id)
+  prove every payment in own {
+    timeline.fee_for(payment, schedule) == fee_due(schedule, @payments, payment)
+  } by {
+    only_own_account_counts(self, payment)
+  }
+
+  proof permutation_sum(timeline.payments, own, payment => timeline.fee_for(payment, schedule))
+  Totals {
+    payments: timeline.payments.size,
+    volume: @volumes[account],
+    fees: timeline.fees(schedule),
+  }
+}
+
+// Only the payment's own account counts, and sorting that doesn't change its sum.
+proof fn only_own_account_counts(books: ClosedBooks, payment: Payment) {
+  claim earlier_volume(books.payments, payment)
+    == if books.timelines.get(payment.account()) is some(timeline) {
+      timeline.payments.sum(other => amount_before(other, payment))
+    } else {
+      0
+    }
+
+  same_account = books.payments.filter(other => other.account() == payment.account())
+  prove earlier_volume(books.payments, payment)
     == same_account.sum(other => amount_before(other, payment))
 
-  timeline = @timelines.get(payment.account()) else return 0
-  proof permutation_sum(timeline.payments, same_account, other => amount_before(other, payment))
-  timeline.volume_before(payment)
+  if books.timelines.get(payment.account()) is some(timeline) {
+    permutation_sum(timeline.payments, same_account, other => amount_before(other, payment))
+  }
 }

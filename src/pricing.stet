@@ -1,7 +1,7 @@
 // Prices a batch's payments, and adds the priced payments up for each merchant and month.
 import ./money { Cents }
 import ./payments { Account, Payment }
-import ./tiers { Schedule }
+import ./tiers { Schedule, fee_after }
 
 // `tier` is a position in the schedule, counted from 0.
 pub data Priced { payment: Payment, earlier_volume: Cents, tier: Size, fee: Cents }
@@ -31,6 +31,35 @@ fn price(schedule: Schedule, payment: Payment, earlier_volume: Cents) -> Priced 
 }
 
 pub data Totals { payments: Int = 0, volume: Cents = 0, fees: Cents = 0 }
+
+// The fee that the spec sets for a payment, if these are all of the payments.
+pub spec fn fee_due(schedule: Schedule, all: [Payment], payment: Payment) -> Int {
+  fee_after(schedule, payments.earlier_volume(all, payment), payment.amount)
+}
+
+// The summary that the spec sets for these payments.
+pub spec fn are_totals_due(
+  totals: Map<Account, Totals>,
+  schedule: Schedule,
+  all: [Payment],
+) -> Bool {
+  every account: Account {
+    totals.has(account) == all.any(payment => payment.account() == account)
+      and are_own_totals(totals.get(account) else Totals {}, account, schedule, all)
+  }
+}
+
+pub spec fn are_own_totals(
+  totals: Totals,
+  account: Account,
+  schedule: Schedule,
+  all: [Payment],
+) -> Bool {
+  own = all.filter(payment => payment.account() == account)
+  totals.payments == own.size
+    and totals.volume == own.sum(payment => payment.amount.units)
+    and totals.fees == own.sum(payment => fee_due(schedule, all, payment))
+}
 
 pub type Summary {
   pub readonly totals: Map<Account, Totals>,
@@ -64,8 +93,9 @@ pub fn Summary.add(edit self, priced: Priced) {
   @priced = proof_only(@priced + [priced])
 }
 
-// Whether the priced payments add up to just the volumes that the bookkeeper tracked.
-pub fn Summary.agrees_with(self, tracked_volumes: Map<Account, Cents>) -> Bool {
-  @totals.size == tracked_volumes.size
-    and @totals.all((account, totals) => tracked_volumes.get(account) == totals.volume)
+// Whether the priced payments add up to just the counts, volumes and fees in the books.
+pub fn Summary.agrees_with(self, in_books: Map<Account, Totals>) -> Bool {
+  claim result == every account: Account { @totals.get(account) == in_books.get(account) }
+
+  @totals == in_books
 }

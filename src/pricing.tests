@@ -19,7 +19,7 @@ test "the payment that crosses a threshold stays at the lower tier" {
   ]
 }
 
-test "a summary adds up the rounded fees, and is checked against the tracked volumes" {
+test "a summary adds up the rounded fees, and is checked against the books" {
   january = payment("1", "acme", "2027-01-05T10:00:00Z", 0.50)
   february = payment("2", "acme", "2027-02-05T10:00:00Z", 100)
   payments = [january, february, Payment { ..january, id: "3" }]
@@ -30,11 +30,20 @@ test "a summary adds up the rounded fees, and is checked against the tracked vol
     Totals { payments: 1, volume: 10_000, fees: 300 },
   ]
 
-  var tracked = Map.of_pairs([(february.account(), Cents(10_000))])
-  expect not summary.agrees_with(tracked)
-  tracked[january.account()] = 50
-  expect not summary.agrees_with(tracked)
-  tracked[january.account()] = 100
-  expect summary.agrees_with(tracked)
-  expect not Summary().agrees_with(tracked)
+  var in_books =
+    Map.of_pairs([(february.account(), Totals { payments: 1, volume: 10_000, fees: 300 })])
+  expect not summary.agrees_with(in_books)
+  right = Totals { payments: 2, volume: 100, fees: 4 }
+  for wrong in [
+    Totals { ..right, payments: 3 },
+    Totals { ..right, volume: 50 },
+    Totals { ..right, fees: 3 },
+  ] {
+    in_books[january.account()] = wrong
+    expect not summary.agrees_with(in_books)
+  }
+
+  in_books[january.account()] = right
+  expect summary.agrees_with(in_books)
+  expect not Summary().agrees_with(in_books)
 }

@@ -2,6 +2,7 @@
 import time
 import ./money { Amount }
 import ./payments { Id, Payment }
+import ./tiers { Schedule, Tier }
 
 pub fn payment(id: Id, merchant: Id, cleared_at: Str, amount: Amount) -> Payment {
   timestamp = time.Timestamp.parse(cleared_at) catch _ { panic("a sample's time is valid") }
@@ -43,4 +44,23 @@ pub fn Sample.earlier_cents(self, all: [Sample]) -> Int {
       and (other.cleared.rank, "{other.id}") < (@cleared.rank, "{@id}")
   )
   earlier.sum(other => Int(other.cents))
+}
+
+pub fn three_tiers() -> Schedule {
+  Schedule([
+    Tier { from_volume: 0, percent: 3, fixed_fee: 0.10 },
+    Tier { from_volume: 10, percent: 2.5, fixed_fee: 0.10 },
+    Tier { from_volume: 15, percent: 1, fixed_fee: 0 },
+  ]) catch _ {
+    panic("these tiers are valid")
+  }
+}
+
+// The model's tier and fee under that schedule.
+pub fn Sample.tier_and_fee(self, all: [Sample]) -> (Int, Int) {
+  match @earlier_cents(all) {
+    0..=999 => (1, (@cents * 30 + 500) / 1000 + 10)
+    1000..=1499 => (2, (@cents * 25 + 500) / 1000 + 10)
+    else => (3, (@cents * 10 + 500) / 1000)
+  }
 }

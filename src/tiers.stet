@@ -63,8 +63,26 @@ pub fn Schedule.tier_at(self, earlier_volume: Cents) -> Size {
   // It's the highest tier that the earlier volume has reached.
   claim result < @tiers.size
   claim every at, tier in @tiers { (at <= result) == (tier.from_volume.units <= earlier_volume) }
+  claim result == tier_after(self, earlier_volume)
 
   @tiers.partition_point(tier => tier.from_volume.units <= earlier_volume) - 1
+}
+
+pub fn Schedule.fee(self, amount: Amount, earlier_volume: Cents) -> Cents {
+  claim result == fee_after(self, earlier_volume, amount)
+
+  @tiers[@tier_at(earlier_volume)].fee(amount)
+}
+
+// The spec's rule for a tier, which is the number of thresholds that the volume has reached.
+pub spec fn tier_after(schedule: Schedule, volume: Int) -> Int {
+  schedule.tiers[1..].count(tier => tier.from_volume.units <= volume)
+}
+
+// The fee for a payment that comes after this much volume.
+pub spec fn fee_after(schedule: Schedule, volume: Int, amount: Amount) -> Int {
+  tier = schedule.tiers[tier_after(schedule, volume)]
+  (amount.units * tier.percent.units + 500_000) / 1_000_000 + tier.fixed_fee.units
 }
 
 pub proof fn more_volume_never_costs_more(

@@ -1,6 +1,7 @@
 // One account's payments in clearing order, with the running volume at each.
 import ./money { Cents }
 import ./payments { Payment }
+import ./tiers { Schedule, fee_after }
 
 pub type Timeline { pub readonly payments: List<Payment>, running_volumes: List<Cents> }
   claim @payments.sorted(Payment.is_before)
@@ -25,6 +26,28 @@ pub fn Timeline.volume_before(self, payment: Payment) -> Cents {
   claim result == @payments.sum(other => amount_before(other, payment))
 
   @running_volumes[@payments.partition_point(other => other.is_before(payment))]
+}
+
+// Adds up the fees in clearing order, which takes no search.
+pub fn Timeline.fees(self, schedule: Schedule) -> Cents {
+  proved require @payments.all_distinct(payment => payment.id)
+
+  claim result == @payments.sum(payment => @fee_for(payment, schedule))
+
+  var fees: Cents = 0
+  for at, payment in @payments {
+    invariant fees == @payments[..at].sum(earlier => @fee_for(earlier, schedule))
+
+    prove every place, other in @payments { other.is_before(payment) == (place < at) }
+    prove @running_volumes[at] == @payments.sum(other => amount_before(other, payment))
+    fees += schedule.fee(payment.amount, @running_volumes[at])
+  }
+
+  fees
+}
+
+pub spec fn Timeline.fee_for(self, payment: Payment, schedule: Schedule) -> Int {
+  fee_after(schedule, @payments.sum(other => amount_before(other, payment)), payment.amount)
 }
 
 pub spec fn amount_before(other: Payment, payment: Payment) -> Int {

@@ -77,7 +77,7 @@ fn refuse_repeats(batches: [Batch]) {
 }
 
 fn price_batches(schedule: Schedule, batches: [Batch], workers: WorkerCount) -> Report {
-  tracked_volumes = bookkeeper.close()
+  totals_in_books = bookkeeper.close(schedule)
   priced_batches = tasks.map(batches, max_tasks: workers, batch => price_batch(schedule, batch))
 
   var summary = Summary()
@@ -85,8 +85,8 @@ fn price_batches(schedule: Schedule, batches: [Batch], workers: WorkerCount) -> 
     for priced in batch.payments.value { summary.add(priced) }
   }
 
-  if not summary.agrees_with(tracked_volumes) {
-    panic("the priced payments don't add up to the bookkeeper's volumes")
+  if not summary.agrees_with(totals_in_books) {
+    panic("the priced payments don't add up to the bookkeeper's totals")
   }
 
   Report {

@@ -1,5 +1,5 @@
 import sim
-import ./samples { Sample }
+import ./samples { Sample, payment, three_tiers }
 import ./tiers { Tier }
 
 const batch_header = "payment_id,merchant,cleared_at,amount\n"
@@ -9,33 +9,16 @@ type FewWorkers = Int where 1 <= it <= 5
 
 // Prices these files, each of which takes a random time to read.
 fn run(files: Map<Text, Text>, workers: WorkerCount) -> Report {
-  schedule = Schedule([
-    Tier { from_volume: 0, percent: 3, fixed_fee: 0.10 },
-    Tier { from_volume: 10, percent: 2.5, fixed_fee: 0.10 },
-    Tier { from_volume: 15, percent: 1, fixed_fee: 0 },
-  ]) catch _ {
-    panic("these tiers are valid")
-  }
-
-  price_all(schedule, files.keys(), workers, name => {
+  price_all(three_tiers(), files.keys(), workers, name => {
     _ = tasks.sleep(1ms * Sim.below(4))
     files[name]
   })
 }
 
-// The model's tier and fee under that schedule.
-fn tier_and_fee(sample: Sample, all: [Sample]) -> (Int, Int) {
-  match sample.earlier_cents(all) {
-    0..=999 => (1, (sample.cents * 30 + 500) / 1000 + 10)
-    1000..=1499 => (2, (sample.cents * 25 + 500) / 1000 + 10)
-    else => (3, (sample.cents * 10 + 500) / 1000)
-  }
-}
-
 fn dollars(cents: Int) -> Text { "{cents / 100}.{(cents % 100).zero_pad(2)}" }
 
 fn model_row(sample: Sample, all: [Sample]) -> Text {
-  (tier, fee) = tier_and_fee(sample, all)
+  (tier, fee) = sample.tier_and_fee(all)
   "{sample.id},{sample.merchant.name},{sample.cleared.utc},{dollars(sample.cents)},"
     + "{dollars(sample.earlier_cents(all))},{tier},{dollars(fee)}\n"
 }
@@ -47,7 +30,7 @@ fn model_summary(all: [Sample]) -> Text {
       own = all.filter(sample => sample.merchant.name == merchant and sample.cleared.month == month)
       if own.is_empty() { continue }
       volume = own.sum(sample => Int(sample.cents))
-      fees = own.sum(sample => tier_and_fee(sample, all).1)
+      fees = own.sum(sample => sample.tier_and_fee(all).1)
       text += "{merchant},{month},{own.size},{dollars(volume)},{dollars(fees)}\n"
     }
   }
@@ -134,4 +117,37 @@ test "each worker reads one batch at a time, beside the others" {
   })
 
   expect (Clock.monotonic() - started).seconds() == seconds
+}
+
+// Prices these payments as one batch, whatever the bookkeeper was told. Returns false on a panic.
+fn passes_check(recorded: List<Payment>, priced: List<Payment>) -> Bool {
+  batch = Batch { name: "a", payments: Frozen.of(priced), repeats: [] }
+  with Bookkeeper = mailbox.new() {
+    tasks.cancel_when(() => {
+      expect bookkeeper.record(Frozen.of(recorded)).is_empty()
+      _ = tasks.isolated(() => price_batches(three_tiers(), [batch], 1)) catch _ { return false }
+      true
+    }, bookkeeper.serve)
+  }
+}
+
+test "a run stops if its priced payments don't add up to the books" {
+  sim.allow_panics(5)
+  large = payment("1", "acme", "2027-01-05T10:00:00Z", 20)
+  small = payment("2", "acme", "2027-01-06T10:00:00Z", 5)
+
+  // At the top tier this has no volume and no fee, so only the count shows it.
+  zero = payment("3", "acme", "2027-01-07T10:00:00Z", 0)
+  recorded: List<Payment> = [large, small, zero]
+  expect passes_check(recorded, [zero, small, large])
+  expect not passes_check(recorded, [large, small])
+  expect not passes_check(recorded, [large, small, zero, zero])
+  expect not passes_check([large, small], recorded)
+
+  // Only the fees show that this one was priced as if it came first.
+  too_early = payment("2", "acme", "2027-01-04T10:00:00Z", 5)
+  expect not passes_check(recorded, [large, too_early, zero])
+
+  // Only the volume shows an extra cent, whose fee rounds away.
+  expect not passes_check(recorded, [large, Payment { ..small, amount: 5.01 }, zero])
 }
