@@ -66,9 +66,14 @@ pub type Summary {
   pub readonly priced: ProofOnly<List<Priced>>,
 }
   // Each merchant's summary equals the sum of its priced payments.
-  claim every account: Account {
-    is_sum(@totals.get(account) else Totals {}, @priced, account)
+  claim is_summary_of(@totals, @priced)
+
+pub spec fn is_summary_of(totals: Map<Account, Totals>, all: [Priced]) -> Bool {
+  every account: Account {
+    totals.has(account) == all.any(priced => priced.payment.account() == account)
+      and is_sum(totals.get(account) else Totals {}, all, account)
   }
+}
 
 spec fn is_sum(totals: Totals, all: [Priced], account: Account) -> Bool {
   own = all.filter(priced => priced.payment.account() == account)

@@ -9,20 +9,32 @@ import server/mailbox
 import ./bookkeeper { Bookkeeper }
 import ./inputs { Invalid }
 import ./outputs
-import ./payments { Payment, PaymentKey }
-import ./pricing { Priced, Summary }
+import ./payments { Account, Payment, PaymentKey }
+import ./pricing { Priced, Summary, Totals, is_summary_of }
 import ./tiers { Schedule }
 
 pub type WorkerCount = Int where it >= 1
 
-// The text of each file that a run writes.
-pub data Report { batches: List<PricedFile>, summary: Text }
-pub data PricedFile { name: Text, text: Frozen<Text> }
+// The text of each file that a run writes, and the rows that it was written from.
+pub type Report {
+  pub readonly batches: List<PricedFile>,
+  pub readonly summary: Text,
+  totals: ProofOnly<Map<Account, Totals>>,
+}
+  // Each merchant's summary is the sum of its rows in the priced files.
+  claim is_summary_of(@totals, rows_of(@batches))
+
+pub type PricedFile {
+  pub readonly name: Text,
+  pub readonly text: Frozen<Text>,
+  rows: Frozen<List<Priced>>,
+}
+
+spec fn rows_of(files: [PricedFile]) -> [Priced] { files.flat_map(file => file.rows.value) }
 
 // `repeats` has the payments that the bookkeeper had already seen.
 type Batch { name: Text, payments: Frozen<List<Payment>>, repeats: List<PaymentKey> }
 type Reading = recorded(Batch) | refused(Invalid)
-type PricedBatch { file: PricedFile, payments: Frozen<List<Priced>> }
 
 // Prices the batches with these names, whose text comes from `read_batch`.
 pub fn price_all(
@@ -31,6 +43,12 @@ pub fn price_all(
   workers: WorkerCount,
   read_batch: concurrent fn(Str) -> Text fails Invalid,
 ) -> Report {
+  // Each batch has one priced file, whose rows are the payments that were read, in their order.
+  claim if succeeds { result.batches.map(file => file.name) == names.sorted() }
+  claim if succeeds {
+    every file in result.batches { was_read(file.name, file.rows.value.map(row => row.payment)) }
+  }
+
   with Bookkeeper = mailbox.new() {
     tasks.cancel_when(() => {
       batches = record_batches(names.sorted(), workers, read_batch)
@@ -40,15 +58,34 @@ pub fn price_all(
   }
 }
 
+spec fn was_read(name: Text, payments: [Payment]) -> Bool {
+  any read(asked, _) returned text {
+    asked == name and inputs.parse_batch(text) returns parsed and parsed == payments
+  }
+}
+
+// A claim can't ask about the calls of a parameter, so each one goes through here.
+fn read(name: Str, read_batch: concurrent fn(Str) -> Text fails Invalid) -> Text {
+  read_batch(name)
+}
+
 fn record_batches(
   names: [Text],
   workers: WorkerCount,
   read_batch: concurrent fn(Str) -> Text fails Invalid,
 ) -> List<Batch> {
+  claim if succeeds {
+    result.size == names.size and every at, batch in result { batch.name == names[at] }
+  }
+
+  claim if succeeds {
+    every batch in result { was_read(batch.name, batch.payments.value) }
+  }
+
   // A worker that failed would cancel the others, and then timing would decide which of two bad
   // files gets reported. So each returns its failure, and the first by name is the one.
   readings = tasks.map(names, max_tasks: workers, name => {
-    Reading.recorded(record_batch(name, read_batch(name))) catch e { :refused(e) }
+    Reading.recorded(record_batch(name, read(name, read_batch))) catch e { :refused(e) }
   })
 
   readings.map(reading => match reading {
@@ -58,6 +95,12 @@ fn record_batches(
 }
 
 fn record_batch(name: Str, text: Str) -> Batch {
+  claim if succeeds {
+    result.name == name
+      and inputs.parse_batch(text) returns parsed
+      and parsed == result.payments.value
+  }
+
   payments = on_another_core(() => Frozen.of(inputs.parse_batch(text))) catch e {
     fail Invalid { reason: "{name}: {e.reason}" }
   }
@@ -77,31 +120,56 @@ fn refuse_repeats(batches: [Batch]) {
 }
 
 fn price_batches(schedule: Schedule, batches: [Batch], workers: WorkerCount) -> Report {
+  claim result.batches.size == batches.size
+  claim every at, file in result.batches { is_file_for(batches[at], file) }
+
   totals_in_books = bookkeeper.close(schedule)
-  priced_batches = tasks.map(batches, max_tasks: workers, batch => price_batch(schedule, batch))
-
-  var summary = Summary()
-  for batch in priced_batches {
-    for priced in batch.payments.value { summary.add(priced) }
-  }
-
+  files = tasks.map(batches, max_tasks: workers, batch => price_batch(schedule, batch))
+  summary = summarize(files)
   if not summary.agrees_with(totals_in_books) {
     panic("the priced payments don't add up to the bookkeeper's totals")
   }
 
   Report {
-    batches: priced_batches.map(batch => batch.file),
+    batches: files,
     summary: outputs.summary_file(summary),
+    totals: proof_only(summary.totals),
   }
 }
 
-fn price_batch(schedule: Schedule, batch: Batch) -> PricedBatch {
+fn price_batch(schedule: Schedule, batch: Batch) -> PricedFile {
+  claim is_file_for(batch, result)
+
   earlier_volumes = bookkeeper.earlier_volumes(batch.payments)
   on_another_core(() => {
-    payments = pricing.price_batch(schedule, batch.payments.value, earlier_volumes)
-    file = PricedFile { name: batch.name, text: Frozen.of(outputs.priced_file(payments)) }
-    PricedBatch { file, payments: Frozen.of(payments) }
+    rows = pricing.price_batch(schedule, batch.payments.value, earlier_volumes)
+    PricedFile {
+      name: batch.name,
+      text: Frozen.of(outputs.priced_file(rows)),
+      rows: Frozen.of(rows),
+    }
   })
+}
+
+spec fn is_file_for(batch: Batch, file: PricedFile) -> Bool {
+  file.name == batch.name and file.rows.value.map(row => row.payment) == batch.payments.value
+}
+
+fn summarize(files: [PricedFile]) -> Summary {
+  claim result.priced == rows_of(files)
+
+  var summary = Summary()
+  for done, file in files {
+    invariant summary.priced == rows_of(files[..done])
+
+    for at, row in file.rows.value {
+      invariant summary.priced == rows_of(files[..done]) + file.rows.value[..at]
+
+      summary.add(row)
+    }
+  }
+
+  summary
 }
 
 // Tasks share one core, so a worker does its heavy work elsewhere, and leaves this core to the
