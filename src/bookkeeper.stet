@@ -20,16 +20,71 @@ pub shared port Bookkeeper = mailbox.Mailbox<Request, Reply>
 
 type Books = open(OpenBooks) | closed(ClosedBooks)
 
+pub data Exchange { request: Request, reply: Reply }
+
+// The books, with every call that has been answered from them.
+pub type Ledger { books: Books, pub readonly history: ProofOnly<List<Exchange>> }
+  // Whatever order the calls came in, the books have only payments that were sent, each once, and
+  // no reply has been made untrue by a later call.
+  claim has_no_repeats(@books.payments())
+  claim every payment in @books.payments() {
+    any exchange in @history { exchange.sends(payment) }
+  }
+  claim every exchange in @history { exchange.is_true_of(@books.payments()) }
+  claim @books is :closed(_)
+    or every exchange in @history { exchange.reply is :recorded(_) | :out_of_turn }
+
+pub spec fn Ledger.payments(self) -> [Payment] { @books.payments() }
+
+spec fn Books.payments(self) -> [Payment] {
+  match self {
+    :open(open) => open.payments.values()
+    :closed(closed) => closed.payments
+  }
+}
+
+pub spec fn Exchange.sends(self, payment: Payment) -> Bool {
+  @request is :record(batch) and batch.value.has(payment)
+}
+
+pub spec fn Exchange.is_true_of(self, books: [Payment]) -> Bool {
+  match @reply {
+    :recorded(repeats) => @request is :record(batch)
+      and (repeats.size > 0 or every payment in batch.value { books.has(payment) })
+    :closed(totals) => @request is :close(schedule) and are_totals_due(totals, schedule, books)
+    :earlier_volumes(volumes) =>
+      @request is :look_up(batch) and are_earlier_volumes(volumes, batch.value, books)
+    :out_of_turn => true
+  }
+}
+
+pub spec fn are_earlier_volumes(volumes: [Cents], batch: [Payment], books: [Payment]) -> Bool {
+  volumes.size == batch.size
+    and every at, payment in batch { volumes[at] == earlier_volume(books, payment) }
+}
+
 // Answers calls until this task is canceled.
 pub fn serve() {
-  var books = Books.open(OpenBooks())
-  mailbox.serve(Bookkeeper, request => books.answer(request))
+  var ledger = Ledger { books: :open(OpenBooks()), history: proof_only([]) }
+  mailbox.serve(Bookkeeper, request => ledger.answer(request))
+}
+
+fn Ledger.answer(edit self, request: Request) -> Reply {
+  claim identical(@history, old @history + [Exchange { request, reply: result }])
+
+  reply = @books.answer(request)
+  @history = proof_only(@history + [Exchange { request, reply }])
+  reply
 }
 
 fn Books.answer(edit self, request: Request) -> Reply {
   // No volume is given out that a later batch could still change.
   claim if old self is :open(_) { result is not :earlier_volumes(_) }
   claim if old self is :closed(_) { identical(self, old self) }
+
+  // It refuses just a look-up while the books are open, and any other call once they're closed.
+  claim (result is :out_of_turn) == ((old self is :open(_)) == (request is :look_up(_)))
+  claim if result is :out_of_turn { identical(self, old self) }
 
   // A batch with no repeats goes into the books whole, and closing them loses nothing.
   claim if old self is :open(before) and request is :record(payments) {
@@ -59,10 +114,7 @@ fn Books.answer(edit self, request: Request) -> Reply {
 
   claim if old self is :closed(closed) and request is :look_up(payments) {
     result is :earlier_volumes(volumes)
-      and volumes.size == payments.value.size
-      and every at, payment in payments.value {
-        volumes[at] == earlier_volume(closed.payments, payment)
-      }
+      and are_earlier_volumes(volumes, payments.value, closed.payments)
   }
 
   match request {

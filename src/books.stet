@@ -90,6 +90,8 @@ pub spec fn repeats_in(batch: [Payment], seen: [Payment]) -> [Payment] {
 
 // The rest of the batch.
 pub spec fn firsts_in(batch: [Payment], seen: [Payment]) -> [Payment] {
+  claim every payment in result { batch.has(payment) }
+
   last = batch.last() else return []
   earlier = batch[..batch.size - 1]
   firsts_in(earlier, seen) + if is_repeat(last, seen + earlier) { [] } else { [last] }
