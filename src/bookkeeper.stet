@@ -159,3 +159,42 @@ pub fn earlier_volumes(payments: Frozen<List<Payment>>) -> List<Cents> {
   :earlier_volumes(volumes) = call(:look_up(payments)) else panic("the books are closed first")
   volumes
 }
+
+// What a run's proof takes on trust from the mailbox: the calls that were made, and the replies
+// that they got, are the ones in this ledger's history. They may be there in any order.
+pub spec fn Ledger.took_the_calls(self) -> Bool {
+  (every call(request) returned reply {
+    any exchange in @history {
+      identical(exchange.request, request) and identical(exchange.reply, reply)
+    }
+  })
+    and every exchange in @history {
+      any call(request) returned _ { identical(exchange.request, request) }
+    }
+}
+
+pub spec fn was_recorded(batch: [Payment], repeats: [PaymentKey]) -> Bool {
+  any call(request) returned reply {
+    request is :record(sent)
+      and sent.value == batch
+      and reply is :recorded(found)
+      and found == repeats
+  }
+}
+
+pub spec fn was_closed(schedule: Schedule, totals: Map<Account, Totals>) -> Bool {
+  any call(request) returned reply {
+    request is :close(sent)
+      and identical(sent, schedule)
+      and reply is :closed(found)
+      and every account: Account { found.get(account) == totals.get(account) }
+  }
+}
+
+pub spec fn sent_nothing() -> Bool {
+  every call(request) returned _ { request is not :record(_) }
+}
+
+pub spec fn replies_hold_of(books: [Payment]) -> Bool {
+  every call(request) returned reply { Exchange { request, reply }.is_true_of(books) }
+}

@@ -6,12 +6,14 @@
 import cores
 import tasks
 import server/mailbox
-import ./bookkeeper { Bookkeeper }
+import ./bookkeeper { Bookkeeper, Ledger }
 import ./inputs { Invalid }
+import ./money { Cents }
 import ./outputs
 import ./payments { Account, Payment, PaymentKey }
 import ./pricing { Priced, Summary, Totals, is_summary_of }
-import ./tiers { Schedule }
+import ./rules { is_priced_against, is_right_answer, payments_in }
+import ./tiers { Schedule, fee_after, tier_after }
 
 pub type WorkerCount = Int where it >= 1
 
@@ -46,16 +48,55 @@ pub fn price_all(
   // Each batch has one priced file, whose rows are the payments that were read, in their order.
   claim if succeeds { result.batches.map(file => file.name) == names.sorted() }
   claim if succeeds {
-    every file in result.batches { was_read(file.name, file.rows.value.map(row => row.payment)) }
+    every file in result.batches { was_read(file.name, payments_in(file.rows.value)) }
+  }
+
+  // Each payment is charged once, and is priced against all of the batches. This takes it that the
+  // mailbox carries each call to the one bookkeeper, and brings back its reply.
+  claim every ledger: Ledger {
+    if succeeds and ledger.took_the_calls() { is_right_answer(rows_of(result.batches), schedule) }
   }
 
   with Bookkeeper = mailbox.new() {
-    tasks.cancel_when(() => {
-      batches = record_batches(names.sorted(), workers, read_batch)
-      refuse_repeats(batches)
-      price_batches(schedule, batches, workers)
-    }, bookkeeper.serve)
+    tasks.cancel_when(
+      () => make_both_passes(schedule, names.sorted(), workers, read_batch),
+      bookkeeper.serve,
+    )
   }
+}
+
+fn make_both_passes(
+  schedule: Schedule,
+  names: [Text],
+  workers: WorkerCount,
+  read_batch: concurrent fn(Str) -> Text fails Invalid,
+) -> Report {
+  claim every ledger: Ledger {
+    if succeeds and ledger.took_the_calls() { is_right_answer(rows_of(result.batches), schedule) }
+  }
+
+  batches = record_batches(names, workers, read_batch)
+  refuse_repeats(batches)
+  report = price_batches(schedule, batches, workers)
+
+  spec rows = rows_of(report.batches)
+  prove every batch in batches {
+    every payment in batch.payments.value { payments_in(rows).has(payment) }
+  }
+
+  prove every ledger: Ledger {
+    if ledger.took_the_calls() { is_right_answer(rows, schedule) }
+  } by {
+    prove bookkeeper.replies_hold_of(ledger.payments())
+    prove every payment in ledger.payments() {
+      any batch in batches { batch.payments.value.has(payment) }
+    }
+
+    prove every row in rows { is_priced_against(row, schedule, ledger.payments()) }
+    rules.rows_match_books(rows, report.totals, schedule, ledger.payments())
+  }
+
+  report
 }
 
 spec fn was_read(name: Text, payments: [Payment]) -> Bool {
@@ -82,11 +123,30 @@ fn record_batches(
     every batch in result { was_read(batch.name, batch.payments.value) }
   }
 
+  // The bookkeeper is sent each of these batches, and no other.
+  claim if succeeds {
+    every batch in result { bookkeeper.was_recorded(batch.payments.value, batch.repeats) }
+  }
+
+  claim if succeeds {
+    every bookkeeper.call(request) returned _ {
+      request is :record(sent) and any batch in result { batch.payments.value == sent.value }
+    }
+  }
+
   // A worker that failed would cancel the others, and then timing would decide which of two bad
   // files gets reported. So each returns its failure, and the first by name is the one.
   readings = tasks.map(names, max_tasks: workers, name => {
     Reading.recorded(record_batch(name, read(name, read_batch))) catch e { :refused(e) }
   })
+
+  prove every bookkeeper.call(request) returned _ {
+    any reading in readings {
+      reading is :recorded(batch)
+        and request is :record(sent)
+        and batch.payments.value == sent.value
+    }
+  }
 
   readings.map(reading => match reading {
     :recorded(batch) => batch
@@ -99,6 +159,14 @@ fn record_batch(name: Str, text: Str) -> Batch {
     result.name == name
       and inputs.parse_batch(text) returns parsed
       and parsed == result.payments.value
+  }
+
+  claim if succeeds {
+    bookkeeper.was_recorded(result.payments.value, result.repeats)
+  }
+
+  claim every bookkeeper.call(request) returned _ {
+    succeeds and request is :record(sent) and sent.value == result.payments.value
   }
 
   payments = on_another_core(() => Frozen.of(inputs.parse_batch(text))) catch e {
@@ -122,6 +190,8 @@ fn refuse_repeats(batches: [Batch]) {
 fn price_batches(schedule: Schedule, batches: [Batch], workers: WorkerCount) -> Report {
   claim result.batches.size == batches.size
   claim every at, file in result.batches { is_file_for(batches[at], file) }
+  claim every file in result.batches { was_priced(file.rows.value, schedule) }
+  claim bookkeeper.was_closed(schedule, result.totals) and bookkeeper.sent_nothing()
 
   totals_in_books = bookkeeper.close(schedule)
   files = tasks.map(batches, max_tasks: workers, batch => price_batch(schedule, batch))
@@ -139,6 +209,7 @@ fn price_batches(schedule: Schedule, batches: [Batch], workers: WorkerCount) -> 
 
 fn price_batch(schedule: Schedule, batch: Batch) -> PricedFile {
   claim is_file_for(batch, result)
+  claim was_priced(result.rows.value, schedule) and bookkeeper.sent_nothing()
 
   earlier_volumes = bookkeeper.earlier_volumes(batch.payments)
   on_another_core(() => {
@@ -152,7 +223,30 @@ fn price_batch(schedule: Schedule, batch: Batch) -> PricedFile {
 }
 
 spec fn is_file_for(batch: Batch, file: PricedFile) -> Bool {
-  file.name == batch.name and file.rows.value.map(row => row.payment) == batch.payments.value
+  file.name == batch.name and payments_in(file.rows.value) == batch.payments.value
+}
+
+// These rows were priced at the earlier volumes that the bookkeeper gave for them.
+spec fn was_priced(rows: [Priced], schedule: Schedule) -> Bool {
+  any bookkeeper.call(request) returned reply {
+    request is :look_up(asked)
+      and reply is :earlier_volumes(volumes)
+      and are_priced_at(rows, schedule, asked.value, volumes)
+  }
+}
+
+spec fn are_priced_at(
+  rows: [Priced],
+  schedule: Schedule,
+  batch: [Payment],
+  volumes: [Cents],
+) -> Bool {
+  rows.size == batch.size and rows.size == volumes.size and every at, row in rows {
+    row.payment == batch[at]
+      and row.earlier_volume == volumes[at]
+      and row.tier == tier_after(schedule, volumes[at])
+      and row.fee == fee_after(schedule, volumes[at], row.payment.amount)
+  }
 }
 
 fn summarize(files: [PricedFile]) -> Summary {
