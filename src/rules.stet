@@ -1,5 +1,5 @@
 // The spec's rules for a run as a whole. These are about its rows, whichever files they're in.
-import ./payments { Account, Payment, earlier_volume, has_no_repeats }
+import ./payments { Account, Payment, counts_toward, earlier_volume, has_no_repeats }
 import ./pricing { Priced, Totals, are_totals_due, fee_due, is_summary_of }
 import ./tiers { Schedule, tier_after }
 
@@ -15,6 +15,66 @@ pub spec fn is_priced_against(row: Priced, schedule: Schedule, all: [Payment]) -
   row.earlier_volume == earlier_volume(all, row.payment)
     and row.tier == tier_after(schedule, earlier_volume(all, row.payment))
     and row.fee == fee_due(schedule, all, row.payment)
+}
+
+// The same payments get the same rows and the same summary, however they were split or ordered.
+pub proof fn there_is_one_answer(
+  rows: [Priced],
+  totals: Map<Account, Totals>,
+  other_rows: [Priced],
+  other_totals: Map<Account, Totals>,
+  schedule: Schedule,
+) {
+  require is_right_answer(rows, schedule) and is_summary_of(totals, rows)
+  require is_right_answer(other_rows, schedule) and is_summary_of(other_totals, other_rows)
+  require is_permutation(payments_in(rows), payments_in(other_rows))
+
+  claim is_permutation(rows, other_rows)
+  claim every account: Account { totals.get(account) == other_totals.get(account) }
+
+  prove every row in other_rows { is_priced_against(row, schedule, payments_in(rows)) } by {
+    payments.arrival_order_is_ignored(payments_in(rows), payments_in(other_rows), row.payment)
+  }
+
+  prove every row in rows + other_rows { rows.count_of(row) == other_rows.count_of(row) } by {
+    one_row_for_a_payment(rows, row, schedule, payments_in(rows))
+    one_row_for_a_payment(other_rows, row, schedule, payments_in(rows))
+    permutation_count_of(payments_in(rows), payments_in(other_rows), row.payment)
+  }
+
+  prove is_permutation(rows, other_rows)
+  prove every account: Account { totals.get(account) == other_totals.get(account) } by {
+    permutation_filter(rows, other_rows, row => row.payment.account() == account)
+  }
+}
+
+proof fn one_row_for_a_payment(rows: [Priced], row: Priced, schedule: Schedule, all: [Payment]) {
+  require is_priced_against(row, schedule, all)
+  require every other in rows { is_priced_against(other, schedule, all) }
+
+  claim rows.count_of(row) == payments_in(rows).count_of(row.payment)
+}
+
+// A merchant gets credit for each payment on all of that month's later ones, and never drops back
+// to a dearer tier.
+pub proof fn a_tier_is_kept_all_month(
+  rows: [Priced],
+  schedule: Schedule,
+  first: Priced,
+  later: Priced,
+) {
+  require is_right_answer(rows, schedule) and rows.has(first) and rows.has(later)
+  require counts_toward(first.payment, later.payment)
+
+  claim later.earlier_volume >= first.earlier_volume + first.payment.amount.units
+  claim later.tier >= first.tier
+
+  prove every other in payments_in(rows) {
+    if counts_toward(other, first.payment) { counts_toward(other, later.payment) }
+  } by {
+    prove other.account() == first.payment.account()
+      and first.payment.account() == later.payment.account()
+  }
 }
 
 // Rows that were priced against the books are right, if they have every payment in the books. The

@@ -57,6 +57,9 @@ pub fn price_all(
     if succeeds and ledger.took_the_calls() { is_right_answer(rows_of(result.batches), schedule) }
   }
 
+  // A run is only refused for a batch that can't be read or parsed, or for a repeat.
+  claim if fails { had_bad_batch() or had_repeat() }
+
   with Bookkeeper = mailbox.new() {
     tasks.cancel_when(
       () => make_both_passes(schedule, names.sorted(), workers, read_batch),
@@ -74,6 +77,8 @@ fn make_both_passes(
   claim every ledger: Ledger {
     if succeeds and ledger.took_the_calls() { is_right_answer(rows_of(result.batches), schedule) }
   }
+
+  claim if fails { had_bad_batch() or had_repeat() }
 
   batches = record_batches(names, workers, read_batch)
   refuse_repeats(batches)
@@ -105,6 +110,14 @@ spec fn was_read(name: Text, payments: [Payment]) -> Bool {
   }
 }
 
+spec fn had_bad_batch() -> Bool {
+  read failed _ or any read(_, _) returned text { inputs.parse_batch(text) fails _ }
+}
+
+spec fn had_repeat() -> Bool {
+  any bookkeeper.call(_) returned reply { reply is :recorded(repeats) and repeats.size > 0 }
+}
+
 // A claim can't ask about the calls of a parameter, so each one goes through here.
 fn read(name: Str, read_batch: concurrent fn(Str) -> Text fails Invalid) -> Text {
   read_batch(name)
@@ -122,6 +135,8 @@ fn record_batches(
   claim if succeeds {
     every batch in result { was_read(batch.name, batch.payments.value) }
   }
+
+  claim if fails { had_bad_batch() }
 
   // The bookkeeper is sent each of these batches, and no other.
   claim if succeeds {
@@ -168,6 +183,8 @@ fn record_batch(name: Str, text: Str) -> Batch {
   claim every bookkeeper.call(request) returned _ {
     succeeds and request is :record(sent) and sent.value == result.payments.value
   }
+
+  claim if fails { inputs.parse_batch(text) fails _ }
 
   payments = on_another_core(() => Frozen.of(inputs.parse_batch(text))) catch e {
     fail Invalid { reason: "{name}: {e.reason}" }
