@@ -7,7 +7,13 @@ pub type Amount = Decimal(2) where it >= 0
 pub type Cents = i128 where it >= 0
 
 // Writes cents as an Amount is written, such as 12.05.
-pub fn format(cents: Cents) -> Text { "{cents / 100}.{Int(cents % 100).zero_pad(2)}" }
+pub fn format(cents: Cents) -> Text {
+  claim result == written(cents)
+
+  "{cents / 100}.{Int(cents % 100).zero_pad(2)}"
+}
+
+pub spec fn written(cents: Int) -> [u8] { fixed_point_text(cents, 2) }
 
 expect format(0) == "0.00"
 expect format(1205) == "12.05"

@@ -1,40 +1,129 @@
 // Writes a priced batch and the summary as CSV.
 import csv
 import ./money
-import ./pricing { Priced, Summary }
+import ./payments { Account, Payment }
+import ./pricing { Priced, Summary, Totals }
 
 pub fn priced_file(batch: [Priced]) -> Text {
+  claim result == priced_text(batch)
+
   var out = new_writer()
   out.write_row(["payment_id", "merchant", "cleared_at", "amount", "earlier_volume", "tier", "fee"])
-  for priced in batch {
-    out.write_cell(priced.payment.id)
-    out.write_cell(priced.payment.merchant)
-    out.write_cell("{priced.payment.cleared_at}")
-    out.write_cell("{priced.payment.amount}")
-    out.write_cell(money.format(priced.earlier_volume))
-    out.write_cell("{priced.tier + 1}")
-    out.write_cell(money.format(priced.fee))
-    out.end_row()
+  for at, priced in batch {
+    invariant is_ready(out) and out.pending_text() == priced_text(batch[..at])
+
+    write_priced(edit out, priced)
   }
 
   out.take_text()
 }
 
+fn write_priced(edit out: csv.Writer, priced: Priced) {
+  proved require is_ready(out)
+
+  claim is_ready(out) and out.pending_text() == (old out).pending_text() + priced_line(priced)
+
+  spec start = out.pending_text()
+  out.write_cell(priced.payment.id)
+  out.write_cell(priced.payment.merchant)
+  out.write_cell("{priced.payment.cleared_at}")
+  out.write_cell("{priced.payment.amount}")
+  prove out.pending_text() == start + payment_cells(priced.payment) + "\n"
+  out.write_cell(money.format(priced.earlier_volume))
+  out.write_cell("{priced.tier + 1}")
+  out.write_cell(money.format(priced.fee))
+  out.end_row()
+}
+
+pub spec fn priced_text(batch: [Priced]) -> [u8] {
+  priced_header() + batch.flat_map(priced => priced_line(priced))
+}
+
+spec fn priced_header() -> [u8] {
+  csv.format_row(
+    ["payment_id", "merchant", "cleared_at", "amount", "earlier_volume", "tier", "fee"],
+    7,
+    ',',
+  ) + "\n"
+}
+
+spec fn payment_cells(payment: Payment) -> [u8] {
+  first_cell(payment.id)
+    + next_cell(payment.merchant)
+    + next_cell("{payment.cleared_at}")
+    + next_cell(money.written(payment.amount.units))
+}
+
+spec fn priced_line(priced: Priced) -> [u8] {
+  payment_cells(priced.payment)
+    + next_cell(money.written(priced.earlier_volume))
+    + next_cell(signed_decimal(priced.tier + 1))
+    + next_cell(money.written(priced.fee))
+    + "\n"
+}
+
 // The rows are sorted, so that they don't show which merchant came up first.
 pub fn summary_file(summary: Summary) -> Text {
+  claim result == summary_text(summary.totals)
+
   var out = new_writer()
   out.write_row(["merchant", "month", "payments", "volume", "fees"])
-  for account in summary.totals.keys().sorted() {
-    totals = summary.totals[account]
-    out.write_cell(account.merchant)
-    out.write_cell("{account.month}")
-    out.write_cell("{totals.payments}")
-    out.write_cell(money.format(totals.volume))
-    out.write_cell(money.format(totals.fees))
-    out.end_row()
+  accounts = summary.totals.keys().sorted()
+  for at, account in accounts {
+    invariant is_ready(out)
+      and out.pending_text()
+        == summary_header() + accounts[..at].flat_map(
+          done => summary_line(done, summary.totals.get(done) else Totals {})
+        )
+
+    write_totals(edit out, account, summary.totals[account])
   }
 
   out.take_text()
+}
+
+fn write_totals(edit out: csv.Writer, account: Account, totals: Totals) {
+  proved require is_ready(out)
+
+  claim is_ready(out)
+    and out.pending_text() == (old out).pending_text() + summary_line(account, totals)
+
+  out.write_cell(account.merchant)
+  out.write_cell("{account.month}")
+  out.write_cell("{totals.payments}")
+  out.write_cell(money.format(totals.volume))
+  out.write_cell(money.format(totals.fees))
+  out.end_row()
+}
+
+pub spec fn summary_text(totals: Map<Account, Totals>) -> [u8] {
+  summary_header() + totals.keys()
+    .sorted()
+    .flat_map(account => summary_line(account, totals.get(account) else Totals {}))
+}
+
+spec fn summary_header() -> [u8] {
+  csv.format_row(["merchant", "month", "payments", "volume", "fees"], 5, ',') + "\n"
+}
+
+spec fn summary_line(account: Account, totals: Totals) -> [u8] {
+  first_cell(account.merchant)
+    + next_cell("{account.month}")
+    + next_cell(signed_decimal(totals.payments))
+    + next_cell(money.written(totals.volume))
+    + next_cell(money.written(totals.fees))
+    + "\n"
+}
+
+// A cell is quoted if it needs to be, and is otherwise unaltered.
+spec fn first_cell(cell: [u8]) -> [u8] { csv.format_cell_in_row(cell, true, ',') }
+spec fn next_cell(cell: [u8]) -> [u8] { "," + csv.format_cell_in_row(cell, false, ',') }
+
+spec fn is_ready(out: csv.Writer) -> Bool {
+  out.is_between_rows()
+    and not out.escapes_formulas()
+    and out.separator_byte() == ','
+    and out.row_ending() == :lf
 }
 
 // A writer for spreadsheets would alter some ids, which then wouldn't match the clearing files.

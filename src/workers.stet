@@ -25,12 +25,14 @@ pub type Report {
 }
   // Each merchant's summary is the sum of its rows in the priced files.
   claim is_summary_of(@totals, rows_of(@batches))
+  claim @summary == outputs.summary_text(@totals)
 
 pub type PricedFile {
   pub readonly name: Text,
   pub readonly text: Frozen<Text>,
   rows: Frozen<List<Priced>>,
 }
+  claim @text.value == outputs.priced_text(@rows.value)
 
 spec fn rows_of(files: [PricedFile]) -> [Priced] { files.flat_map(file => file.rows.value) }
 

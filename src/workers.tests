@@ -1,3 +1,4 @@
+import csv
 import sim
 import ./samples { Sample, payment, three_tiers }
 import ./tiers { Tier }
@@ -71,6 +72,49 @@ fn input_row(sample: Sample) -> Text {
 
 fn batch_of(ids: [Str]) -> Text {
   batch_header + ids.map(id => "{id},acme,2027-01-05T10:00:00Z,1\n").join("")
+}
+
+const awkward_names: [Str] = [
+  "Acme", "acme", "Acme, Inc.", "the \"best\"", "two\nlines", "a\r\nb", "=1+1", "007", "7", "café",
+  "\\.",
+]
+
+fn cents_in(cell: Str) -> Int { cell.replace(".", "").to_int() else panic("it's an amount") }
+
+// This goes by the files' text alone, as an accountant would.
+test "awkward ids and merchants read back, and the summary is the sum of the rows as written" {
+  var files = Map<Text, Text>(), sent = List<List<Text>>()
+  for file_number, id in awkward_names {
+    var text = Text(batch_header)
+    for merchant in awkward_names {
+      row: List<Text> = [id, merchant, "2028-02-29T10:00:00Z", dollars(file_number * 155)]
+      csv.add_exact_row(edit text, row, ',')
+      sent.push(row)
+    }
+
+    files[file_number.zero_pad(2)] = text
+  }
+
+  report = run(files, 3)
+  var rows = List<List<Text>>()
+  for file in report.batches { rows.extend(csv.rows(file.text.value, ',')[1..]) }
+  expect rows.map(row => copy row[..4]) == sent
+
+  summary = csv.rows(report.summary, ',')
+  expect summary[1..].map(line => line[0]) == awkward_names.map(name => Text(name)).sorted()
+  for line in summary[1..] {
+    own = rows.filter(row => row[1] == line[0])
+    expect line[1] == "2028-02" and line[2] == "{own.size}"
+    expect cents_in(line[3]) == own.sum(row => cents_in(row[3]))
+    expect cents_in(line[4]) == own.sum(row => cents_in(row[6]))
+  }
+}
+
+test "totals can go beyond the largest amount" {
+  rows = ["1", "2", "3"].map(id => "{id},acme,2027-01-05T10:00:00Z,92233720368547758.07\n")
+  report = run(Map.of_pairs([(Text("a"), batch_header + rows.join(""))]), 1)
+  expect report.batches[0].text.value.ends_with(",184467440737095516.14,3,922337203685477.58\n")
+  expect report.summary.ends_with("\nacme,2027-01,3,276701161105643274.21,4611686018427388.00\n")
 }
 
 test "a repeated payment is refused in the same words, whichever worker meets it" {
