@@ -24,7 +24,21 @@ Options is cli.Cli {
   tiers as "--tiers FILE", out as "--out FOLDER", batches as "BATCH"
 }
 
+// Files are only written as part of a whole folder, and only from a finished run's report.
+claim never uses files except [
+  files.read,
+  file_trees.save_tree_with,
+  file_trees.TreeWriter.add_folder,
+  file_trees.TreeWriter.add_file,
+]
+
+claim before save(report, _) {
+  last workers.price_all returned priced and identical(priced, report)
+}
+
 fn main() -> u8 {
+  claim save.calls.size <= 1
+
   options = cli.read<Options>("tier-pricer") catch e { return cli.report(e) }
   report = price(options) catch e { return report_error(1, e.reason) }
   save(report, options.out) catch e {
@@ -60,8 +74,14 @@ fn read(file: cli.File) -> Text {
 
 // A priced file is named after its batch, without the folder, so those names have to differ.
 fn by_name(files: [cli.File]) -> Map<Text, cli.File> {
+  // No batch is left out.
+  claim if succeeds { is_permutation(result.values(), files) }
+
   var named = Map<Text, cli.File>()
-  for file in files.sorted_by(file => file.text()) {
+  in_order = files.sorted_by(file => file.text())
+  for at, file in in_order {
+    invariant identical(named.values(), in_order[..at])
+
     (start, after_slash) = file.text().cut_last('/')
     name = after_slash else start
     if named.has(name) { fail Invalid { reason: "two batches are named {name}" } }

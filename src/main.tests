@@ -1,6 +1,7 @@
 // These tests run the real main on a simulated machine.
 import server/scenarios {
-  CommandResult, check_all_or_nothing, check_concurrent, read_file, run_command, write_file,
+  CommandResult, check_all_or_nothing, check_concurrent, main_host, read_file, run_command,
+  write_file,
 }
 
 const tier_table = """
@@ -115,6 +116,18 @@ test "a folder that has files in it is left alone" with scenarios {
     expect run_command("--tiers tiers.csv --out in in/mon.csv")
       == failure(3, "can't save the output: in: it already exists")
     expect read_file("in/mon.csv") == monday and read_file("in/summary.csv") is none
+  })
+}
+
+test "an empty folder is filled, but the folder that holds it isn't made" with scenarios {
+  with_tool(() => {
+    main_host().edit_disk(disk => disk.folders["out"] = true)
+    expect main_host().edit_disk(disk => disk.is_folder("out"))
+    expect price_into_out("in/mon.csv") == CommandResult {}
+    expect read_file("out/summary.csv")
+      == "merchant,month,payments,volume,fees\nacme,2027-01,2,500.00,15.10\n"
+    expect run_command("--tiers tiers.csv --out missing/out in/mon.csv")
+      == failure(3, "can't save the output: missing/out: no such file or folder")
   })
 }
 
