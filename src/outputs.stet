@@ -36,6 +36,7 @@ fn write_priced(edit out: csv.Writer, priced: Priced) {
 }
 
 pub spec fn priced_text(batch: [Priced]) -> [u8] {
+  opaque
   priced_header() + batch.flat_map(priced => priced_line(priced))
 }
 
@@ -97,6 +98,7 @@ fn write_totals(edit out: csv.Writer, account: Account, totals: Totals) {
 }
 
 pub spec fn summary_text(totals: Map<Account, Totals>) -> [u8] {
+  opaque
   summary_header() + totals.keys()
     .sorted()
     .flat_map(account => summary_line(account, totals.get(account) else Totals {}))

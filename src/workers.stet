@@ -99,7 +99,11 @@ fn make_both_passes(
       any batch in batches { batch.payments.value.has(payment) }
     }
 
-    prove every row in rows { is_priced_against(row, schedule, ledger.payments()) }
+    prove every file in report.batches {
+      are_priced_against(file.rows.value, schedule, ledger.payments())
+    }
+
+    all_rows_are_priced(report.batches, schedule, ledger.payments())
     rules.rows_match_books(rows, report.totals, schedule, ledger.payments())
   }
 
@@ -214,6 +218,7 @@ fn price_batches(schedule: Schedule, batches: [Batch], workers: WorkerCount) -> 
 
   totals_in_books = bookkeeper.close(schedule)
   files = tasks.map(batches, max_tasks: workers, batch => price_batch(schedule, batch))
+  prove every at, file in files { is_file_for(batches[at], file) }
   summary = summarize(files)
   if not summary.agrees_with(totals_in_books) {
     panic("the priced payments don't add up to the bookkeeper's totals")
@@ -242,6 +247,7 @@ fn price_batch(schedule: Schedule, batch: Batch) -> PricedFile {
 }
 
 spec fn is_file_for(batch: Batch, file: PricedFile) -> Bool {
+  opaque
   file.name == batch.name and payments_in(file.rows.value) == batch.payments.value
 }
 
@@ -260,12 +266,39 @@ spec fn are_priced_at(
   batch: [Payment],
   volumes: [Cents],
 ) -> Bool {
+  opaque
   rows.size == batch.size and rows.size == volumes.size and every at, row in rows {
     row.payment == batch[at]
       and row.earlier_volume == volumes[at]
       and row.tier == tier_after(schedule, volumes[at])
       and row.fee == fee_after(schedule, volumes[at], row.payment.amount)
   }
+}
+
+spec fn are_priced_against(rows: [Priced], schedule: Schedule, books: [Payment]) -> Bool {
+  opaque
+  every row in rows { is_priced_against(row, schedule, books) }
+}
+
+proof fn right_volumes_give_right_rows(
+  rows: [Priced],
+  schedule: Schedule,
+  batch: [Payment],
+  volumes: [Cents],
+  books: [Payment],
+) {
+  about are_priced_at(rows, schedule, batch, volumes), are_priced_against(rows, schedule, books)
+
+  claim if are_priced_at(rows, schedule, batch, volumes)
+      and bookkeeper.are_earlier_volumes(volumes, batch, books) {
+    are_priced_against(rows, schedule, books)
+  }
+}
+
+proof fn all_rows_are_priced(files: [PricedFile], schedule: Schedule, books: [Payment]) {
+  require every file in files { are_priced_against(file.rows.value, schedule, books) }
+
+  claim every row in rows_of(files) { is_priced_against(row, schedule, books) }
 }
 
 fn summarize(files: [PricedFile]) -> Summary {
