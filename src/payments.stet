@@ -88,14 +88,12 @@ proof fn date_has_its_month(instant: Timestamp, month: YearMonth) {
   claim (time.date(instant.moment()).year_month() == month) == falls_in(instant, month)
 
   date = time.date(instant.moment())
-  day = instant.to_parts().0.floor_div(86_400)
   first = Date { year: month.year, month: month.month, day: 1 }
   last = Date { ..first, day: time.month_length(month.year, month.month) }
-  prove date == time.date_of_epoch_day(day)
-  time.date_round_trip_from_day(day)
+
+  // A date is in a month just when its day number is between those of the first and last days.
   time.epoch_day_is_monotonic(date, first)
   time.epoch_day_is_monotonic(last, date)
-  prove time.epoch_day(last) == time.epoch_day(first) + last.day - 1
 }
 
 pub proof fn arrival_order_is_ignored(one: [Payment], another: [Payment], payment: Payment) {

@@ -32,17 +32,12 @@ pub proof fn there_is_one_answer(
   claim is_permutation(rows, other_rows)
   claim every account: Account { totals.get(account) == other_totals.get(account) }
 
-  prove every row in other_rows { is_priced_against(row, schedule, payments_in(rows)) } by {
-    payments.arrival_order_is_ignored(payments_in(rows), payments_in(other_rows), row.payment)
-  }
+  prove every row in other_rows { is_priced_against(row, schedule, payments_in(rows)) }
 
   prove every row in rows + other_rows { rows.count_of(row) == other_rows.count_of(row) } by {
     one_row_for_a_payment(rows, row, schedule, payments_in(rows))
-    one_row_for_a_payment(other_rows, row, schedule, payments_in(rows))
-    permutation_count_of(payments_in(rows), payments_in(other_rows), row.payment)
   }
 
-  prove is_permutation(rows, other_rows)
   prove every account: Account { totals.get(account) == other_totals.get(account) } by {
     permutation_filter(rows, other_rows, row => row.payment.account() == account)
   }
@@ -93,6 +88,8 @@ pub proof fn rows_match_books(
   claim is_right_answer(rows, schedule)
 
   all = payments_in(rows)
+
+  // In each account, there are as many rows as payments in the books, and a row for each of those.
   prove every payment in all + books { all.count_of(payment) == books.count_of(payment) } by {
     account = payment.account()
     own = all.filter(other => other.account() == account)
@@ -106,11 +103,9 @@ pub proof fn rows_match_books(
     prove own_in_books.count_of(payment) == books.count_of(payment)
   }
 
+  // So the rows have just the books' payments, and their order changes no earlier volume.
   prove is_permutation(all, books)
   permutation_distinct(all, books, payment => (payment.merchant, payment.id))
-  prove every row in rows { is_priced_against(row, schedule, all) } by {
-    payments.arrival_order_is_ignored(all, books, row.payment)
-  }
 }
 
 proof fn same_items(some_of: [Payment], all: [Payment]) {

@@ -38,6 +38,7 @@ pub fn Timeline.fees(self, schedule: Schedule) -> Cents {
   for at, payment in @payments {
     invariant fees == @payments[..at].sum(earlier => @fee_for(earlier, schedule))
 
+    // No two payments tie, so the ones before this are just the ones that the loop has passed.
     prove every place, other in @payments { other.is_before(payment) == (place < at) }
     prove @running_volumes[at] == @payments.sum(other => amount_before(other, payment))
     fees += schedule.fee(payment.amount, @running_volumes[at])

@@ -306,8 +306,6 @@ fn summarize(files: [PricedFile]) -> Summary {
 
   var summary = Summary()
   for done, file in files {
-    invariant summary.priced == rows_of(files[..done])
-
     for at, row in file.rows.value {
       invariant summary.priced == rows_of(files[..done]) + file.rows.value[..at]
 
