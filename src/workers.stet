@@ -211,6 +211,9 @@ fn refuse_repeats(batches: [Batch]) {
 }
 
 fn price_batches(schedule: Schedule, batches: [Batch], workers: WorkerCount) -> Report {
+  // Without this, a repeat would only be stopped by the panic below, which names no payment.
+  proved require every batch in batches { batch.repeats.is_empty() }
+
   claim result.batches.size == batches.size
   claim every at, file in result.batches { is_file_for(batches[at], file) }
   claim every file in result.batches { was_priced(file.rows.value, schedule) }
