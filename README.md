@@ -42,29 +42,53 @@ one worker or 3.7 s with four. Most of that 3.7 s is the bookkeeper's, which mor
 
 ## What's proved
 
-- The books take a payment just when they don't yet have its merchant and id, and a merchant's
-  tracked volume for a month is the sum of the payments that they took.
-- The bookkeeper gives out no volume while it still takes batches. After that, the earlier volume
-  that it gives for a payment is the sum of the merchant's recorded payments that cleared before it
-  in the same month, with ties broken by id. The order of recording can't change that sum, and
-  nor can the payment itself, a later one or another merchant's.
-- Given those volumes, each payment in a batch is priced once, at the highest tier that its earlier
-  volume had reached. So the payment that crosses a threshold stays at the lower tier.
+The proofs begin with the payments and tiers that the CSV reader returns, and end with the text of
+each output file. They're about runs that finish, so they don't rule out a crash.
+
+**Of each step:**
+- A payment's month is the calendar month, in UTC, that it cleared in, leap years included.
+- The bookkeeper reports as repeats just the payments whose merchant and id it has already seen, and
+  takes all the others.
+- It gives out no volume while it still takes batches. After that, the earlier volume that it gives
+  for a payment is the sum of the merchant's recorded payments that cleared before it in the same
+  month, with ties broken by id. The order of recording can't change that sum, and nor can the
+  payment itself, a later one, another merchant's or one that's 31 days older.
+- When the books close, it gives the count, volume and fees of the recorded payments, for each
+  merchant and month that has any.
+- A payment is priced at the highest tier that its earlier volume had reached. So the payment that
+  crosses a threshold stays at the lower tier.
 - A fee is its tier's percentage, to the nearest cent, plus the fixed part. More volume never makes
   a payment dearer.
-- A summary's count, volume and fees are the sums of the priced payments that were added to it.
+
+**Of a run, with any number of workers:**
+- Each batch has one priced file, with a line for each payment that was read from it, in order.
+- The summary has a line for each merchant and month in the priced files, and no other. Its count,
+  volume and fees are the sums of those files' rows.
+- The workers only refuse a run if a batch can't be read or parsed, or the bookkeeper reports a
+  repeat. They price nothing once it has reported one.
+- No file is written except as part of one folder, after the pricing has finished.
+
+**Of a run, if the mailbox carries each call to the one bookkeeper and brings back its reply:**
+- No payment is charged twice, and each row's earlier volume, tier and fee are right for the
+  payments in all of the batches. This proof also uses the check below, to show that the batches
+  have just the payments that are in the books.
+- So the same payments get the same rows and the same totals, however they're split or ordered, and
+  a merchant never drops back to a dearer tier within a month.
 
 ## What's checked on every run
 
 Before anything is saved, each merchant's summary has to have the count, the volume and the fees that
-the bookkeeper works out from its books.
+the bookkeeper works out from its books. If it doesn't, the run panics and saves nothing.
 
 ## What's only tested
 
-- Reading and writing CSV, and finding which month a time is in.
-- That the workers take every batch to the bookkeeper, the pricing and the summary, and refuse a
-  run with a repeated payment. Concurrent calls to the bookkeeper are checked against a sequential
-  model.
-- That the output is the same for any split, order and number of workers. It's compared with a slow
-  model on generated payments, and the built program with another on 300,000 (test/month.py).
+- Reading CSV: that each cell becomes the right id, time, amount or percent, and a bad one is refused.
+- That the mailbox carries calls and replies as the proof takes it to. Concurrent calls to the
+  bookkeeper are checked against a sequential model.
+- That a valid run finishes, and passes its own check.
+- That the command gives the workers the files and tiers that it was asked for, saves each text under
+  the right name, and has the right messages and exit codes.
+- That the saved files are the same, byte for byte, for any split, order and number of workers.
+  They're compared with a slow model on generated payments, and the built program's with another on
+  300,000 (test/month.py).
 - That a kill, a power cut or a failing disk leaves all of the output or none.
