@@ -77,17 +77,18 @@ each output file. They're about runs that finish, so they don't rule out a crash
 
 ## What's checked on every run
 
-Before anything is saved, each merchant's summary has to have the count, the volume and the fees that
-the bookkeeper works out from its books. If it doesn't, the run panics and saves nothing.
+Before anything is saved, each merchant's summary has to have the count, the volume and the fees
+that the bookkeeper works out from its books. If it doesn't, the run panics and saves nothing.
 
 ## What's only tested
 
-- Reading CSV: that each cell becomes the right id, time, amount or percent, and a bad one is refused.
+- Reading CSV: that each cell becomes the right id, time, amount or percent, and a bad one is
+  refused.
 - That the mailbox carries calls and replies as the proof takes it to. Concurrent calls to the
   bookkeeper are checked against a sequential model.
 - That a valid run finishes, and passes its own check.
-- That the command gives the workers the files and tiers that it was asked for, saves each text under
-  the right name, and has the right messages and exit codes.
+- That the command gives the workers the files and tiers that it was asked for, saves each text
+  under the right name, and has the right messages and exit codes.
 - That the saved files are the same, byte for byte, for any split, order and number of workers.
   They're compared with a slow model on generated payments, and the built program's with another on
   300,000 (test/month.py).

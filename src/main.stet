@@ -32,6 +32,8 @@ claim never uses files except [
   file_trees.TreeWriter.add_file,
 ]
 
+claim never uses file_trees.save_tree_with except [save]
+
 claim before save(report, _) {
   last workers.price_all returned priced and identical(priced, report)
 }
