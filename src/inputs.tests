@@ -43,6 +43,16 @@ test "a bad payment is refused, with its line and column" {
     == "merchant: can't be empty, or begin or end with a space, on line 2"
 }
 
+test "a no-break or zero-width space can't split a merchant or hide a repeat" {
+  first = "{header}1,acme,2027-01-05T10:00:00Z,1200\n"
+  expect batch_error("{first}2,acme\u{a0},2027-01-06T10:00:00Z,100\n")
+    == "merchant: can't be empty, or begin or end with a space, on line 3"
+
+  // A byte-order mark ends up here when two files are joined.
+  expect batch_error("{first}\u{feff}1,acme,2027-01-05T10:00:00Z,1200\n")
+    == "payment_id: can't be empty, or begin or end with a space, on line 3"
+}
+
 test "a table of tiers is read" {
   expect parse_schedule("from_volume,percent,fixed_fee\n0,2.9,0.30\n1000,2.4999,0\n").tiers == [
     Tier { from_volume: 0, percent: 2.9, fixed_fee: 0.30 },
