@@ -47,3 +47,24 @@ test "a tie goes by the id as text, however the time is written" {
   expect first.is_before(second) and not second.is_before(first)
   expect not first.is_before(first)
 }
+
+// What Unicode counts as white space, and then its two spaces that have no width.
+fn is_listed_space(code: Int) -> Bool {
+  code is 0x09..=0x0d | 0x20 | 0x85 | 0xa0 | 0x1680 | 0x2000..=0x200a | 0x2028 | 0x2029
+    or code is 0x202f | 0x205f | 0x3000
+    or code is 0x200b | 0xfeff
+}
+
+test "an id can have any character inside it, and any but a space at either end" {
+  var misjudged = List<Text>()
+  for code in 0..=0x10ffff {
+    char = Char.of(u32(code)) else continue  // A surrogate isn't a character.
+    at_an_end = ["{char}", "{char}a", "a{char}"]
+    if Id.of("a{char}b") is none
+        or at_an_end.any(id => (Id.of(id) is none) != is_listed_space(code)) {
+      misjudged.push(code.hex(4))
+    }
+  }
+
+  expect misjudged == []
+}
