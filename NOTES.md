@@ -33,7 +33,8 @@
 - A priced file keeps its batch's order of rows, gives times in UTC, and leaves out other columns.
 - The summary is sorted by merchant, byte by byte, and then by month. A run may cover several months.
 - Ids and merchants are compared exactly, so `Acme` isn't `acme`. One that's empty, or begins or ends
-  with a space, is refused.
+  with a space, is refused. That's any Unicode white space, such as a no-break space, and also a
+  zero-width space or a byte-order mark.
 - Ids and merchants are written unaltered, so a spreadsheet may take one that starts with `=` for a
   formula.
 - Clearing times are compared to the nanosecond. A leap second counts as the next second, which is

@@ -1,12 +1,20 @@
 // A payment, and which other payments count toward its tier.
 import csv
 import time { Date, Timestamp, YearMonth }
+import unicode
 import ./money { Amount, Cents }
 
 // A stray space would silently split a merchant's volume in two, or hide a repeated payment.
 pub type Id = Text
-  where not it.is_empty() and it.trim().size == it.size,
-    "can't be empty, or begin or end with a space"
+  where not it.is_empty() and not is_padded(it), "can't be empty, or begin or end with a space"
+
+// `unicode.trim` doesn't count these as spaces. The second is also the byte-order mark.
+const zero_width_spaces: [Str] = ["\u{200b}", "\u{feff}"]
+
+fn is_padded(text: Str) -> Bool {
+  unicode.trim(text).size < text.size
+    or zero_width_spaces.any(space => text.starts_with(space) or text.ends_with(space))
+}
 
 pub data Payment { id: Id, merchant: Id, cleared_at: Timestamp, amount: Amount }
 pub Payment is csv.Csv { id as "payment_id" }
