@@ -84,6 +84,15 @@ test "an empty batch gets a priced file, even if it's named like the summary" wi
   })
 }
 
+// A script with Windows line endings leaves a CR at the end of the names that it makes.
+test "a batch whose name ends in a CR is priced" with scenarios {
+  with_tool(() => {
+    write_file("mon.csv\r", monday)
+    expect price_into_out("'mon.csv\r'") == CommandResult {}
+    expect read_file("out/priced/mon.csv\r") is not none
+  })
+}
+
 test "bad input exits with 1, and nothing is written" with scenarios {
   with_tool(() => {
     write_file("resent.csv", monday)
