@@ -3,6 +3,7 @@ import server/scenarios {
   CommandResult, check_all_or_nothing, check_concurrent, main_host, read_file, run_command,
   write_file,
 }
+import shlex
 
 const tier_table = """
   from_volume,percent,fixed_fee
@@ -90,6 +91,25 @@ test "a batch whose name ends in a CR is priced" with scenarios {
     write_file("mon.csv\r", monday)
     expect price_into_out("'mon.csv\r'") == CommandResult {}
     expect read_file("out/priced/mon.csv\r") is not none
+  })
+}
+
+test "a priced file has its batch's name, whatever character is in it" with scenarios {
+  // No file's name has a NUL or a slash.
+  codes = List.filled_by(255, at => at + 1) + [0x2028, 0x202e, 0xfeff, 0x1f600]
+  chars = codes.filter_map(code => Char.of(u32(code))).filter(char => char != '/')
+  names = chars.map(char => "{char}batch{char}")
+  with_tool(() => {
+    for at, name in names {
+      row = "{at},acme,2027-01-05T10:00:00Z,0"
+      write_file("in/{name}", "payment_id,merchant,cleared_at,amount\n{row}\n")
+    }
+
+    expect price_into_out(names.map(name => shlex.quote("in/{name}")).join(" ")) == CommandResult {}
+    for at, name in names {
+      expect read_file("out/priced/{name}") is some(text)
+        and text.ends_with("\n{at},acme,2027-01-05T10:00:00Z,0.00,0.00,1,0.30\n")
+    }
   })
 }
 
