@@ -101,6 +101,7 @@ fn save(report: Report, out: cli.File) {
     max_entries: Size.largest(),
     mode: 0o666,
     allow_empty_target: true,
+    allow_control_chars: true,  // The names are those of the user's own files.
   }
 
   file_trees.save_tree_with(out.path(), options, (edit tree) => {
