@@ -67,6 +67,7 @@ each output file. They're about runs that finish, so they don't rule out a crash
 - The workers only refuse a run if a batch can't be read or parsed, or the bookkeeper reports a
   repeat. They price nothing once it has reported one.
 - No file is written except as part of one folder, after the pricing has finished.
+- Apart from `--help`, the command exits with 0 just when the save of that folder has succeeded.
 
 **Of a run, if the mailbox carries each call to the one bookkeeper and brings back its reply:**
 - No payment is charged twice, and each row's earlier volume, tier and fee are right for the
@@ -88,7 +89,7 @@ that the bookkeeper works out from its books. If it doesn't, the run panics and 
   bookkeeper are checked against a sequential model.
 - That a valid run finishes, and passes its own check.
 - That the command gives the workers the files and tiers that it was asked for, saves each text
-  under the right name, and has the right messages and exit codes.
+  under the right name, and has the right message and exit code for each failure.
 - That the saved files are the same, byte for byte, for any split, order and number of workers.
   They're compared with a slow model on generated payments, and the built program's with another on
   300,000 (test/month.py).

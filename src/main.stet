@@ -41,6 +41,9 @@ claim before save(report, _) {
 fn main() -> u8 {
   claim save.calls.size <= 1
 
+  // A script can trust the exit code. It's 0 just when the folder was saved, or for --help.
+  claim (result == 0) == (save returned _ or cli.report returned 0)
+
   options = cli.read<Options>("tier-pricer") catch e { return cli.report(e) }
   report = price(options) catch e { return report_error(1, e.reason) }
   save(report, options.out) catch e {
@@ -96,6 +99,8 @@ fn by_name(files: [cli.File]) -> Map<Text, cli.File> {
 // The folder appears whole or not at all. It never replaces one that has files in it, so an input
 // can't be overwritten, and no file from an earlier run can sit beside this run's summary.
 fn save(report: Report, out: cli.File) {
+  claim succeeds == (file_trees.save_tree_with returned _)
+
   options = system.TreeOptions {
     max_total_bytes: Size.largest(),
     max_entries: Size.largest(),
