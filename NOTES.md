@@ -13,6 +13,19 @@
 - **What if a payment turns up twice?** We refuse the whole run, even if the two rows are the same,
   since choosing one would be a guess. A payment is known by its merchant and its id.
 - **How do ids compare in a tie?** As text, byte by byte, so `10` comes before `9`.
+- **How do we know that a clearing file is whole?** We don't. A file that's cut off after a row, or
+  inside a last cell that's an amount, is still valid CSV, so 1250.00 can be priced as 12.00.
+  Requiring a final line break would catch the second, but refuse some good files. Catching both
+  needs a count or a total from the sender.
+- **Which month is a leap second in?** We count 23:59:60 as the next second, as POSIX time does. So
+  that payment is dated and priced in the next month, where the merchant's volume starts again. The
+  alternative is to keep it at the end of its own month.
+- **Are names that look alike the same?** We compare ids and merchants exactly. So `Acme` and `acme`
+  are two merchants, each with its own volume, and so are names that differ by an invisible mark or
+  in how an accent is encoded. The alternative is to refuse a run that has both.
+- **Will the output be opened in a spreadsheet?** We write ids and merchants unaltered, to match the
+  clearing files. So a spreadsheet may run one that starts with `=` as a formula, or drop the zeros
+  of `007`. If merchants choose their own names or ids, we should escape or refuse formulas.
 
 ## Rules that must always hold
 1. A payment's tier depends only on its merchant's payments that cleared earlier in the same month,
@@ -32,13 +45,14 @@
   different folders.
 - A priced file keeps its batch's order of rows, gives times in UTC, and leaves out other columns.
 - The summary is sorted by merchant, byte by byte, and then by month. A run may cover several months.
-- Ids and merchants are compared exactly, so `Acme` isn't `acme`. One that's empty, or begins or ends
-  with a space, is refused. That's any Unicode white space, such as a no-break space, and also a
-  zero-width space or a byte-order mark.
-- Ids and merchants are written unaltered, so a spreadsheet may take one that starts with `=` for a
-  formula.
-- Clearing times are compared to the nanosecond. A leap second counts as the next second, which is
-  in the next month.
+- An id or a merchant that's empty, or begins or ends with a space, is refused. That's any Unicode
+  white space, such as a no-break space, and also a zero-width space or a byte-order mark.
+- Blank lines, and rows whose cells are all empty, are skipped.
+- Clearing times are compared to the nanosecond, and any further digits are dropped.
 - A payment of 0.00 is priced like any other, so it pays the fixed part.
 - One amount can be up to 92,233,720,368,547,758.07. Totals can go beyond that.
-- The folder that holds `--out` has to exist.
+- The folder that holds `--out` has to exist, and `--out` can't be `.` or a link.
+- An empty `--out` folder is replaced by a new one, which has its permissions less the umask, but not
+  its group or access list. To control who can read the output, set those on the folder above.
+- A run that's killed while saving leaves a private folder, .partial-tree-of-NAME, beside `--out`.
+  The next run with that `--out` removes it. A batch can't have a name of that form.

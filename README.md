@@ -18,7 +18,7 @@ The inputs are CSV, with columns found by name:
 | File | Columns |
 |-|-|
 | The tiers | `from_volume`, `percent` (up to four decimal places), `fixed_fee`. The first tier is from 0, volumes rise, and neither part of the fee may rise. |
-| A batch | `payment_id`, `merchant`, `cleared_at` (RFC 3339, with Z or an offset), `amount` (whole cents, as in 12.50) |
+| A batch | `payment_id`, `merchant`, `cleared_at` (RFC 3339, with Z or an offset), `amount` (up to two decimal places, as in 12.50, so 1250 means 1,250.00) |
 
 The example's second tier is from 1,000.00. Tuesday's file has a payment of 800.00 that cleared
 before both of Monday's. So in tmp/january/priced/mon.csv, p2 crosses the threshold and stays in
@@ -46,7 +46,8 @@ The proofs begin with the payments and tiers that the CSV reader returns, and en
 each output file. They're about runs that finish, so they don't rule out a crash.
 
 **Of each step:**
-- A payment's month is the calendar month, in UTC, that it cleared in, leap years included.
+- A payment's month is the calendar month, in UTC, that it cleared in, leap years included. The
+  reader has already moved a leap second into the next month (see NOTES.md).
 - The bookkeeper reports as repeats just the payments whose merchant and id it has already seen, and
   takes all the others.
 - It gives out no volume while it still takes batches. After that, the earlier volume that it gives
