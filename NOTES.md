@@ -1,18 +1,6 @@
 # Notes
 
 ## Open questions about the spec
-- **Does a volume exactly at a threshold count as past it?** We say yes. With a threshold of
-  1,000.00, the payment that brings the volume to exactly 1,000.00 stays at the lower tier, and the
-  next one gets the new tier.
-- **Whose calendar month?** We use UTC, whatever offset a clearing time is written with.
-- **What does a fee look like?** We take a percentage of the payment, rounded to the nearest cent
-  with halves going up, plus a fixed part. Either may be zero. A fixed part is charged in full, even
-  where that makes the fee larger than a tiny payment. All merchants share one table of tiers and
-  one currency.
-- **Are there refunds?** The spec has none, so a negative amount is refused.
-- **What if a payment turns up twice?** We refuse the whole run, even if the two rows are the same,
-  since choosing one would be a guess. A payment is known by its merchant and its id.
-- **How do ids compare in a tie?** As text, byte by byte, so `10` comes before `9`.
 - **How do we know that a clearing file is whole?** We don't. A file that's cut off after a row, or
   inside a last cell that's an amount, is still valid CSV, so 1250.00 can be priced as 12.00.
   Requiring a final line break would catch the second, but refuse some good files. Catching both
@@ -20,12 +8,6 @@
 - **Which month is a leap second in?** We count 23:59:60 as the next second, as POSIX time does. So
   that payment is dated and priced in the next month, where the merchant's volume starts again. The
   alternative is to keep it at the end of its own month.
-- **Are names that look alike the same?** We compare ids and merchants exactly. So `Acme` and `acme`
-  are two merchants, each with its own volume, and so are names that differ by an invisible mark or
-  in how an accent is encoded. The alternative is to refuse a run that has both.
-- **Will the output be opened in a spreadsheet?** We write ids and merchants unaltered, to match the
-  clearing files. So a spreadsheet may run one that starts with `=` as a formula, or drop the zeros
-  of `007`. If merchants choose their own names or ids, we should escape or refuse formulas.
 
 ## Rules that must always hold
 1. A payment's tier depends only on its merchant's payments that cleared earlier in the same month,
@@ -39,6 +21,19 @@
 7. A run leaves all of its output or none of it.
 
 ## Other rules that a user would notice
+- A volume exactly at a threshold is past it. With a threshold of 1,000.00, the payment that brings
+  the volume to exactly 1,000.00 stays at the lower tier, and the next one gets the new tier.
+- Months are in UTC, whatever offset a clearing time is written with.
+- A fee is a percentage of the payment, rounded to the nearest cent with halves going up, plus a
+  fixed part. Either may be zero. A fixed part is charged in full, even where that makes the fee
+  larger than a tiny payment. All merchants share one table of tiers and one currency.
+- A negative amount is refused, so there are no refunds.
+- A repeated payment refuses the whole run, even if the two rows are the same. A payment is known by
+  its merchant and its id.
+- Ids and merchants are compared exactly, as text, byte by byte. So `10` comes before `9` in a tie.
+  `Acme` and `acme` are two merchants, and so are names that differ by an invisible mark or in how
+  an accent is encoded.
+- Ids and merchants are written unaltered, even if they start with `=`.
 - One bad row or unreadable file stops the whole run, since skipping a payment could change other
   fees. If several batches are bad, the first by name is reported.
 - A priced file has its batch's file name, so two batches with one name are refused, even from

@@ -34,6 +34,10 @@ tmp/january/summary.csv has a row for each merchant and month:
     acme,2027-01,3,1300.00,38.20
     bolt,2027-01,1,50.00,1.75
 
+**If you open the output in a spreadsheet, import `payment_id` and `merchant` as text.** They're
+written unaltered, so a spreadsheet may otherwise run one that starts with `=` as a formula, or drop
+the zeros of `007`.
+
 It exits with 1 for an input that's invalid or can't be read, 2 for a wrong command line, and 3 if
 the output can't be saved. NOTES.md has the choices made where the spec is silent.
 
