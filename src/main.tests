@@ -131,6 +131,62 @@ test "bad input exits with 1, and nothing is written" with scenarios {
   })
 }
 
+fn cut_off(name: Str) -> CommandResult {
+  failure(1, "{name}: it may be cut off, since a batch must end with a line break")
+}
+
+const whole_batch = """
+  payment_id,merchant,cleared_at,amount
+  p1,acme,2027-01-04T10:00:00Z,400.00
+  p2,acme,2027-01-04T15:00:00Z,1250.00
+
+  """
+
+test "a batch that's cut off is refused, and is priced once it's sent whole" with scenarios {
+  lost = each("50.00\n", ":00:00Z,1250.00\n", "\n")
+  with_tool(() => {
+    write_file("mon.csv", whole_batch.trim_suffix(lost))
+    write_file(
+      "tue.csv",
+      "payment_id,merchant,cleared_at,amount\np3,acme,2027-01-05T10:00:00Z,100\n",
+    )
+    expect price_into_out("mon.csv tue.csv") == cut_off("mon.csv")
+    expect read_file("out/priced/tue.csv") is none and read_file("out/summary.csv") is none
+
+    write_file("resent.csv", whole_batch)
+    expect price_into_out("resent.csv tue.csv") == CommandResult {}
+    expect read_file("out/summary.csv")
+      == "merchant,month,payments,volume,fees\nacme,2027-01,3,1750.00,51.25\n"
+  })
+}
+
+test "a cut-off batch is reported before its bad rows, but in its turn by name" with scenarios {
+  with_tool(() => {
+    bad_rows = "payment_id,merchant,cleared_at,amount\np3,acme,2027-01-05T10:00:00Z,ten\n"
+    write_file("fri.csv", bad_rows)
+    write_file("mon.csv", whole_batch.trim_end())
+    write_file("sat.csv", "payment_id,merchant,cleared_at,amount")
+    write_file("sun.csv", bad_rows + "p4")
+    write_file("tue.csv", bad_rows)
+    expect price_into_out("sat.csv") == cut_off("sat.csv")
+    expect price_into_out("sun.csv") == cut_off("sun.csv")
+    expect price_into_out("--workers 2 tue.csv mon.csv") == cut_off("mon.csv")
+    expect price_into_out("--workers 2 mon.csv fri.csv")
+      == failure(1, "fri.csv: amount: must be a number with at most 2 decimal places, on line 2")
+  })
+}
+
+test "a batch may end with CRLF, and the table of tiers needs no final line break" with scenarios {
+  with_tool(() => {
+    write_file("tiers.csv", tier_table.trim_end())
+    write_file("mon.csv", whole_batch.replace("\n", "\r\n"))
+    write_file("tue.csv", "payment_id,merchant,cleared_at,amount\n")
+    expect price_into_out("mon.csv tue.csv") == CommandResult {}
+    expect read_file("out/summary.csv")
+      == "merchant,month,payments,volume,fees\nacme,2027-01,2,1650.00,48.45\n"
+  })
+}
+
 test "a wrong command line exits with 2" with scenarios {
   with_tool(() => {
     expect price_into_out("")
