@@ -10,7 +10,12 @@ pub fn parse_schedule(text: Str) -> Schedule {
   Schedule(parse_rows<Tier>(text)) catch tiers.Flaw(flaw) { fail Invalid { reason: flaw.message } }
 }
 
-pub fn parse_batch(text: Str) -> List<Payment> { parse_rows<Payment>(text) }
+pub fn parse_batch(text: Str) -> List<Payment> {
+  // A batch that's cut off anywhere but just after a line break gives no payments.
+  claim if succeeds { text.bytes.last() == '\n' }
+
+  parse_rows<Payment>(text)
+}
 
 fn parse_rows<Row: csv.Csv + Owned>(text: Str) -> List<Row> {
   csv.decode<Row>(text, ',') catch e { fail Invalid { reason: "{e}" } }

@@ -53,6 +53,35 @@ test "a no-break or zero-width space can't split a merchant or hide a repeat" {
     == "payment_id: can't be empty, or begin or end with a space, on line 3"
 }
 
+// The last cell is the one that can be cut and still look whole, so each column takes a turn there.
+test "wherever a batch is cut, it's refused unless that's just after a row" {
+  ending = each("\n", "\r\n")
+  last = each(0..5)
+  var rows: List<List<Str>> = [
+    ["payment_id", "merchant", "cleared_at", "amount", "note"],
+    ["p10", "acme", "2027-01-04T10:00:00+01:00", "1250.00", ""],
+    ["p20", "\"Acme,\nInc.\"", "2027-01-04T15:00:00Z", "\"400\"", "\"two\r\nlines\""],
+  ]
+
+  for edit row in rows { row.swap(last, 4) }
+  lines = rows.map(row => row.join(",") + ending)
+  whole = lines.join("")
+  all = parse_batch(whole)
+  expect all.size == 2
+
+  row_ends = List.filled_by(lines.size, at => lines[..at + 1].sum(line => line.size))
+  for size in 1..=whole.size {
+    part = whole[..size]
+    if row_ends.find(size) is some(payment_count) {
+      expect parse_batch(part) == all[..payment_count]
+    } else if whole[size - 1] == '\n' {
+      expect batch_error(part).contains("quote")  // This line break is inside a cell.
+    } else {
+      expect batch_error(part) == "it may be cut off, since a batch must end with a line break"
+    }
+  }
+}
+
 test "a table of tiers is read" {
   expect parse_schedule("from_volume,percent,fixed_fee\n0,2.9,0.30\n1000,2.4999,0\n").tiers == [
     Tier { from_volume: 0, percent: 2.9, fixed_fee: 0.30 },

@@ -110,9 +110,13 @@ fn make_both_passes(
   report
 }
 
+// These are the payments in the text that was read for this name, which ended with a line break.
 spec fn was_read(name: Text, payments: [Payment]) -> Bool {
   any read(asked, _) returned text {
-    asked == name and inputs.parse_batch(text) returns parsed and parsed == payments
+    asked == name
+      and text.bytes.last() == '\n'
+      and inputs.parse_batch(text) returns parsed
+      and parsed == payments
   }
 }
 
