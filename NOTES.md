@@ -1,10 +1,6 @@
 # Notes
 
 ## Open questions about the spec
-- **How do we know that a clearing file is whole?** We don't. A file that's cut off after a row, or
-  inside a last cell that's an amount, is still valid CSV, so 1250.00 can be priced as 12.00.
-  Requiring a final line break would catch the second, but refuse some good files. Catching both
-  needs a count or a total from the sender.
 - **Which month is a leap second in?** We count 23:59:60 as the next second, as POSIX time does. So
   that payment is dated and priced in the next month, where the merchant's volume starts again. The
   alternative is to keep it at the end of its own month.
@@ -19,6 +15,7 @@
 5. Each merchant's summary equals the sum of its priced payments.
 6. The answer is the same however the files are split or ordered, and with any number of workers.
 7. A run leaves all of its output or none of it.
+8. A batch that's cut off anywhere but just after a line break is never priced.
 
 ## Other rules that a user would notice
 - A volume exactly at a threshold is past it. With a threshold of 1,000.00, the payment that brings
@@ -36,6 +33,8 @@
 - Ids and merchants are written unaltered, even if they start with `=`.
 - One bad row or unreadable file stops the whole run, since skipping a payment could change other
   fees. If several batches are bad, the first by name is reported.
+- A batch with no final line break is reported as cut off, even if it's empty or its rows have other
+  faults. One that isn't UTF-8, as when it's cut inside a character, is reported as that instead.
 - A priced file has its batch's file name, so two batches with one name are refused, even from
   different folders.
 - A priced file keeps its batch's order of rows, gives times in UTC, and leaves out other columns.

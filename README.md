@@ -20,6 +20,11 @@ The inputs are CSV, with columns found by name:
 | The tiers | `from_volume`, `percent` (up to four decimal places), `fixed_fee`. The first tier is from 0, volumes rise, and neither part of the fee may rise. |
 | A batch | `payment_id`, `merchant`, `cleared_at` (RFC 3339, with Z or an offset), `amount` (up to two decimal places, as in 12.50, so 1250 means 1,250.00) |
 
+**A batch must end with a line break,** LF or CRLF, even if it has only a header. One that doesn't
+may have been cut off, and is refused. The table of tiers needs none. **A batch that's cut just after
+a row can't be told from a whole one,** since senders give no count or total. It's priced without its
+lost rows, and with no warning.
+
 The example's second tier is from 1,000.00. Tuesday's file has a payment of 800.00 that cleared
 before both of Monday's. So in tmp/january/priced/mon.csv, p2 crosses the threshold and stays in
 tier 1, and p3 is in tier 2:
@@ -67,6 +72,7 @@ each output file. They're about runs that finish, so they don't rule out a crash
 
 **Of a run, with any number of workers:**
 - Each batch has one priced file, with a line for each payment that was read from it, in order.
+- No batch is priced unless the text that was read from it ends with a line break.
 - The summary has a line for each merchant and month in the priced files, and no other. Its count,
   volume and fees are the sums of those files' rows.
 - The workers only refuse a run if a batch can't be read or parsed, or the bookkeeper reports a
@@ -89,7 +95,7 @@ that the bookkeeper works out from its books. If it doesn't, the run panics and 
 ## What's only tested
 
 - Reading CSV: that each cell becomes the right id, time, amount or percent, and a bad one is
-  refused.
+  refused. That a batch is read if it's cut just after a row, and not after a line break in a cell.
 - That the mailbox carries calls and replies as the proof takes it to. Concurrent calls to the
   bookkeeper are checked against a sequential model.
 - That a valid run finishes, and passes its own check.

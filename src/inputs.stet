@@ -14,6 +14,11 @@ pub fn parse_batch(text: Str) -> List<Payment> {
   // A batch that's cut off anywhere but just after a line break gives no payments.
   claim if succeeds { text.bytes.last() == '\n' }
 
+  // What's left of a row can still be valid CSV, as when 1250.00 is cut to 12.
+  if not text.ends_with("\n") {
+    fail Invalid { reason: "it may be cut off, since a batch must end with a line break" }
+  }
+
   parse_rows<Payment>(text)
 }
 

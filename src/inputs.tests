@@ -22,7 +22,7 @@ test "columns are found by name, and others are ignored" {
 }
 
 test "a bad payment is refused, with its line and column" {
-  expect batch_error("") == "payment_id: there's no column with this name, on line 1"
+  expect batch_error("\n") == "payment_id: there's no column with this name, on line 1"
   expect batch_error("payment_id,merchant,amount\n")
     == "cleared_at: there's no column with this name, on line 1"
   expect batch_error("{header}1,acme,2027-01-05T10:00:00Z\n")
@@ -70,11 +70,11 @@ test "wherever a batch is cut, it's refused unless that's just after a row" {
   expect all.size == 2
 
   row_ends = List.filled_by(lines.size, at => lines[..at + 1].sum(line => line.size))
-  for size in 1..=whole.size {
+  for size in 0..=whole.size {
     part = whole[..size]
     if row_ends.find(size) is some(payment_count) {
       expect parse_batch(part) == all[..payment_count]
-    } else if whole[size - 1] == '\n' {
+    } else if part.ends_with("\n") {
       expect batch_error(part).contains("quote")  // This line break is inside a cell.
     } else {
       expect batch_error(part) == "it may be cut off, since a batch must end with a line break"
@@ -99,8 +99,9 @@ test "a damaged batch is read or refused, with no panic or hang" (position: u16,
   var bytes = copy "{header}1,\"Acme, Inc.\",2027-01-05T10:00:00.5+01:00,12.50\n".bytes
   at = Int(position) % bytes.size
   if new_byte is some(byte) { bytes[at] = byte } else { bytes.truncate(at) }
+  ending = each("", "\n")  // Without a line break, a cut row would never reach the CSV reader.
   _ = tasks.isolated(
     limits: tasks.Limits { cpu: :total(1s), memory: 1 << 28 },
-    () => batch_error(bytes.utf8_lossy()),
+    () => batch_error(bytes.utf8_lossy() + ending),
   )
 }
