@@ -75,6 +75,35 @@ test "it writes a priced file for each batch, and the summary" with scenarios {
   })
 }
 
+test "a payment in a leap second is billed in the month that it cleared in" with scenarios {
+  with_tool(() => {
+    write_file(
+      "leap.csv",
+      """
+        payment_id,merchant,cleared_at,amount
+        p1,acme,2016-12-30T10:00:00Z,1000.00
+        p2,acme,2016-12-31T23:59:60Z,100.00
+        p3,acme,2017-01-01T00:00:00Z,100.00
+
+        """,
+    )
+    expect price_into_out("leap.csv") == CommandResult {}
+    expect read_file("out/priced/leap.csv") == """
+      payment_id,merchant,cleared_at,amount,earlier_volume,tier,fee
+      p1,acme,2016-12-30T10:00:00Z,1000.00,0.00,1,29.30
+      p2,acme,2016-12-31T23:59:59.999999999Z,100.00,1000.00,2,2.80
+      p3,acme,2017-01-01T00:00:00Z,100.00,0.00,1,3.20
+
+      """
+    expect read_file("out/summary.csv") == """
+      merchant,month,payments,volume,fees
+      acme,2016-12,2,1100.00,32.10
+      acme,2017-01,1,100.00,3.20
+
+      """
+  })
+}
+
 test "an empty batch gets a priced file, even if it's named like the summary" with scenarios {
   with_tool(() => {
     write_file("summary.csv", "payment_id,merchant,cleared_at,amount\n")

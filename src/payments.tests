@@ -31,8 +31,8 @@ test "each month begins where the one before it ends" {
   }
 }
 
-test "a leap second counts as the next second, so it's in the next month" {
-  expect month_of("2016-12-31T23:59:60Z") == "2017-01"
+test "a leap second is in the month that it ends" {
+  expect month_of("2016-12-31T23:59:60Z") == "2016-12"
 }
 
 test "clearing time orders payments, to the nanosecond" {
