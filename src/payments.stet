@@ -2,6 +2,7 @@
 import csv
 import time { Date, Timestamp, YearMonth }
 import unicode
+import ./clearing { ClearingTime }
 import ./money { Amount, Cents }
 
 // A stray space would silently split a merchant's volume in two, or hide a repeated payment.
@@ -16,7 +17,7 @@ fn is_padded(text: Str) -> Bool {
     or zero_width_spaces.any(space => text.starts_with(space) or text.ends_with(space))
 }
 
-pub data Payment { id: Id, merchant: Id, cleared_at: Timestamp, amount: Amount }
+pub data Payment { id: Id, merchant: Id, cleared_at: ClearingTime, amount: Amount }
 pub Payment is csv.Csv { id as "payment_id" }
 
 // What tells one payment from another. Two merchants may use the same id.
@@ -37,11 +38,13 @@ pub fn Payment.account(self) -> Account {
   claim result.merchant == @merchant
 
   // Its month is the one calendar month that the payment cleared in.
-  claim every month: YearMonth { (result.month == month) == falls_in(@cleared_at, month) } by {
-    date_has_its_month(@cleared_at, month)
+  claim every month: YearMonth {
+    (result.month == month) == falls_in(@cleared_at.instant, month)
+  } by {
+    date_has_its_month(@cleared_at.instant, month)
   }
 
-  Account { merchant: @merchant, month: time.date(@cleared_at.moment()).year_month() }
+  Account { merchant: @merchant, month: time.date(@cleared_at.instant.moment()).year_month() }
 }
 
 pub fn Payment.is_before(self, other: Payment) -> Bool {
@@ -75,7 +78,7 @@ pub spec fn earlier_volume(all: [Payment], payment: Payment) -> Int {
 
 pub spec fn counts_toward(other: Payment, payment: Payment) -> Bool {
   other.merchant == payment.merchant
-    and is_same_month(other.cleared_at, payment.cleared_at)
+    and is_same_month(other.cleared_at.instant, payment.cleared_at.instant)
     and (other.cleared_at < payment.cleared_at
       or (other.cleared_at == payment.cleared_at and other.id < payment.id))
 }
@@ -122,7 +125,8 @@ pub proof fn others_are_ignored(all: [Payment], added: Payment, payment: Payment
 
 // No merchant keeps a discount from volume that's over a month old.
 pub proof fn old_volume_is_ignored(all: [Payment], added: Payment, payment: Payment) {
-  require payment.cleared_at.to_parts().0 - added.cleared_at.to_parts().0 >= 31 * 86_400
+  require payment.cleared_at.instant.to_parts().0 - added.cleared_at.instant.to_parts().0
+    >= 31 * 86_400
 
   claim earlier_volume(all + [added], payment) == earlier_volume(all, payment)
 }

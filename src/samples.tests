@@ -1,12 +1,12 @@
 // Payments for the tests to share.
-import time
+import ./clearing { ClearingTime }
 import ./money { Amount }
 import ./payments { Id, Payment }
 import ./tiers { Schedule, Tier }
 
 pub fn payment(id: Id, merchant: Id, cleared_at: Str, amount: Amount) -> Payment {
-  timestamp = time.Timestamp.parse(cleared_at) catch _ { panic("a sample's time is valid") }
-  Payment { id, merchant, cleared_at: timestamp, amount }
+  cleared = ClearingTime.read(cleared_at) else panic("a sample's time is valid")
+  Payment { id, merchant, cleared_at: cleared, amount }
 }
 
 // Generated payments come from a small world, so that they often share a month, a time or an id.
@@ -16,16 +16,21 @@ pub type SampleId = Int where 0 <= it <= 11
 pub type SampleCents = Int where 0 <= it <= 1500
 pub type Merchant = acme | bolt
 
+const end_of_2026 = "2026-12-31T23:59:59.999999999Z"
+
 // A model can order these by `rank`, with no need to read a time.
-pub table Cleared | written: Str                | utc: Str               | month: Str | rank: Int {
-  first           | "2027-01-01T00:00:00Z"      | "2027-01-01T00:00:00Z" | "2027-01"  | 0
-  noon            | "2027-01-15T12:00:00Z"      | "2027-01-15T12:00:00Z" | "2027-01"  | 1
-  noon_in_paris   | "2027-01-15T13:00:00+01:00" | "2027-01-15T12:00:00Z" | "2027-01"  | 1
-  last            | "2027-02-01T08:59:59+09:00" | "2027-01-31T23:59:59Z" | "2027-01"  | 2
-  february        | "2027-02-01T00:00:00Z"      | "2027-02-01T00:00:00Z" | "2027-02"  | 3
-  leap_february   | "2028-02-01T00:00:00Z"      | "2028-02-01T00:00:00Z" | "2028-02"  | 4
-  leap_day        | "2028-03-01T08:59:59+09:00" | "2028-02-29T23:59:59Z" | "2028-02"  | 5
-  march           | "2028-02-29T19:00:00-05:00" | "2028-03-01T00:00:00Z" | "2028-03"  | 6
+pub table Cleared | written: Str                 | utc: Str               | month: Str | rank: Int {
+  leap_second     | "2026-12-31T23:59:60Z"       | end_of_2026            | "2026-12"  | -1
+  leap_in_tokyo   | "2027-01-01T08:59:60.5+0900" | end_of_2026            | "2026-12"  | -1
+  last_nanosecond | end_of_2026                  | end_of_2026            | "2026-12"  | -1
+  first           | "2027-01-01T00:00:00Z"       | "2027-01-01T00:00:00Z" | "2027-01"  | 0
+  noon            | "2027-01-15T12:00:00Z"       | "2027-01-15T12:00:00Z" | "2027-01"  | 1
+  noon_in_paris   | "2027-01-15T13:00:00+01:00"  | "2027-01-15T12:00:00Z" | "2027-01"  | 1
+  last            | "2027-02-01T08:59:59+09:00"  | "2027-01-31T23:59:59Z" | "2027-01"  | 2
+  february        | "2027-02-01T00:00:00Z"       | "2027-02-01T00:00:00Z" | "2027-02"  | 3
+  leap_february   | "2028-02-01T00:00:00Z"       | "2028-02-01T00:00:00Z" | "2028-02"  | 4
+  leap_day        | "2028-03-01T08:59:59+09:00"  | "2028-02-29T23:59:59Z" | "2028-02"  | 5
+  march           | "2028-02-29T19:00:00-05:00"  | "2028-03-01T00:00:00Z" | "2028-03"  | 6
 }
 
 pub fn Sample.payment(self) -> Payment {

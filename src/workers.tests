@@ -27,7 +27,7 @@ fn model_row(sample: Sample, all: [Sample]) -> Text {
 fn model_summary(all: [Sample]) -> Text {
   var text = "merchant,month,payments,volume,fees\n"
   for merchant in ["acme", "bolt"] {
-    for month in ["2027-01", "2027-02", "2028-02", "2028-03"] {
+    for month in ["2026-12", "2027-01", "2027-02", "2028-02", "2028-03"] {
       own = all.filter(sample => sample.merchant.name == merchant and sample.cleared.month == month)
       if own.is_empty() { continue }
       volume = own.sum(sample => Int(sample.cents))

@@ -17,6 +17,7 @@ PAYMENT_COUNT = 300_000
 CENT = Decimal("0.01")
 TIERS = [("0", "2.9", "0.30"), ("10000", "2.55", "0.30"), ("100000", "1.9875", "0.10")]
 BATCH_HEADER = "payment_id,merchant,cleared_at,amount"
+LEAP_SECONDS = ["2027-12-31T23:59:60Z", "2028-01-01T00:59:60.5+01:00"]
 
 Payment = namedtuple("Payment", "id merchant cleared_at amount")
 
@@ -24,10 +25,11 @@ Payment = namedtuple("Payment", "id merchant cleared_at amount")
 def make_payments(rng):
     """A few merchants have most of the payments. Times are whole minutes, so that many tie.
 
-    They run from the end of one year to just past a leap day.
+    They run from the end of one year to just past a leap day, and some are in a leap second.
     """
     start = datetime(2027, 12, 29)
     times = [f"{start + timedelta(minutes=n):%Y-%m-%dT%H:%M:%SZ}" for n in range(65 * 24 * 60)]
+    times += LEAP_SECONDS * 100
     return [
         Payment(
             id=f"p{number}",
@@ -43,11 +45,18 @@ def batch_row(payment):
     return ",".join(map(str, payment))
 
 
+def as_counted(payment):
+    if payment.cleared_at in LEAP_SECONDS:
+        return payment._replace(cleared_at="2027-12-31T23:59:59.999999999Z")
+    return payment
+
+
 def price(payments):
     """Returns each payment's priced row by its id, and the summary's rows."""
     rows = {}
     totals = defaultdict(lambda: (0, 0 * CENT, 0 * CENT))
-    for payment in sorted(payments, key=lambda payment: (payment.cleared_at, payment.id)):
+    counted = map(as_counted, payments)
+    for payment in sorted(counted, key=lambda payment: (payment.cleared_at, payment.id)):
         account = (payment.merchant, payment.cleared_at[:7])
         count, volume, fees = totals[account]
         tier = sum(volume >= Decimal(from_volume) for from_volume, _, _ in TIERS)
