@@ -1,9 +1,7 @@
 # Notes
 
 ## Open questions about the spec
-- **Which month is a leap second in?** We count 23:59:60 as the next second, as POSIX time does. So
-  that payment is dated and priced in the next month, where the merchant's volume starts again. The
-  alternative is to keep it at the end of its own month.
+None.
 
 ## Rules that must always hold
 1. A payment's tier depends only on its merchant's payments that cleared earlier in the same month,
@@ -16,6 +14,7 @@
 6. The answer is the same however the files are split or ordered, and with any number of workers.
 7. A run leaves all of its output or none of it.
 8. A batch that's cut off anywhere but just after a line break is never priced.
+9. A payment counts in the UTC calendar month in which it cleared, leap seconds included.
 
 ## Other rules that a user would notice
 - A volume exactly at a threshold is past it. With a threshold of 1,000.00, the payment that brings
@@ -43,6 +42,11 @@
   white space, such as a no-break space, and also a zero-width space or a byte-order mark.
 - Blank lines, and rows whose cells are all empty, are skipped.
 - Clearing times are compared to the nanosecond, and any further digits are dropped.
+- Any time in a leap second, whatever its fraction or offset, counts as 23:59:59.999999999 UTC of the
+  day that it ends, and is written so. Ties go by id as usual. A second 60 is only accepted at the
+  end of June 30 or December 31 in UTC, and not at the end of 9999.
+- Dates begin with the year 0000. So the leap second just before it (`0000-01-01T00:59:60+01:00`) has
+  no day or month of its own, and counts as the next second.
 - A payment of 0.00 is priced like any other, so it pays the fixed part.
 - One amount can be up to 92,233,720,368,547,758.07. Totals can go beyond that.
 - The folder that holds `--out` has to exist, and `--out` can't be `.` or a link.

@@ -51,12 +51,14 @@ one worker or 3.7 s with four. Most of that 3.7 s is the bookkeeper's, which mor
 
 ## What's proved
 
-The proofs begin with the payments and tiers that the CSV reader returns, and end with the text of
-each output file. They're about runs that finish, so they don't rule out a crash.
+The proofs begin with the payments and tiers that the CSV reader returns, or for a clearing time with
+the text of its cell, and end with the text of each output file. They're about runs that finish, so
+they don't rule out a crash.
 
 **Of each step:**
-- A payment's month is the calendar month, in UTC, that it cleared in, leap years included. The
-  reader has already moved a leap second into the next month (see NOTES.md).
+- A clearing time stays in the UTC minute that it names. A leap second becomes that minute's last
+  nanosecond, and no other time is moved. This holds from the year 0000 on (see NOTES.md).
+- A payment's month is the calendar month, in UTC, that it cleared in, leap years included.
 - The bookkeeper reports as repeats just the payments whose merchant and id it has already seen, and
   takes all the others.
 - It gives out no volume while it still takes batches. After that, the earlier volume that it gives
@@ -94,8 +96,8 @@ that the bookkeeper works out from its books. If it doesn't, the run panics and 
 
 ## What's only tested
 
-- Reading CSV: that each cell becomes the right id, time, amount or percent, and a bad one is
-  refused. That a batch is read if it's cut just after a row, and not after a line break in a cell.
+- Reading CSV: that each cell goes to the right field and becomes the right id, amount or percent,
+  and a bad one is refused. That a batch that's cut after a line break inside a cell is refused.
 - That the mailbox carries calls and replies as the proof takes it to. Concurrent calls to the
   bookkeeper are checked against a sequential model.
 - That a valid run finishes, and passes its own check.

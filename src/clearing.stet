@@ -28,8 +28,19 @@ pub ClearingTime is Shown, FromText {
     }
 
     instant = Timestamp.parse(text) catch _ { return none }
-    ClearingTime { instant }
+    is_leap_second = text.bytes[seconds_at..].starts_with("60")
+    ClearingTime { instant: if is_leap_second { end_of_second_before(instant) } else { instant } }
   }
+}
+
+// Every valid time begins with YYYY-MM-DDThh:mm:, and an offset doesn't change its seconds.
+const seconds_at = 17
+
+// `Timestamp.parse` takes a leap second for the next second, which is in the next month. This moves
+// it back, unless that would be before the year 0000, where there's no time to move it to.
+fn end_of_second_before(instant: Timestamp) -> Timestamp {
+  (seconds, _) = instant.to_parts()
+  Timestamp.from_stand_in((seconds - 1, 999_999_999)) else instant
 }
 
 // The minute in UTC that a valid time names, counted from 1970. Its seconds play no part.
