@@ -216,6 +216,15 @@ test "a batch may end with CRLF, and the table of tiers needs no final line brea
   })
 }
 
+test "of two folders given as batches, the first is reported as a folder" with scenarios {
+  with_tool(() => {
+    write_file("a/mon.csv", monday)
+    write_file("b/tue.csv", tuesday)
+    expect price_into_out("a/") == failure(1, "a/: it's a folder")
+    expect price_into_out("a/ b/") == failure(1, "a/: it's a folder")
+  })
+}
+
 test "a wrong command line exits with 2" with scenarios {
   with_tool(() => {
     expect price_into_out("")
