@@ -225,6 +225,30 @@ test "of two folders given as batches, the first is reported as a folder" with s
   })
 }
 
+const folders: [Str] = ["a", "a/", "b/", "b//", "a/.", "b/.", "a/d", "b/d", "a/d/..", "b/d/.."]
+const other_nameless_paths: [Str] = ["missing/", "tiers.csv/"]
+
+test "two paths that aren't files are refused as one of them is alone" with scenarios {
+  paths = folders + other_nameless_paths
+  with_tool(() => {
+    write_file("a/d/mon.csv", monday)
+    write_file("b/d/tue.csv", tuesday)
+    alone = paths.map(path => price_into_out(path))
+    for at, folder in folders { expect alone[at] == failure(1, "{folder}: it's a folder") }
+
+    var misreported = List<Text>()
+    for one in 0..paths.size {
+      for other in one..paths.size {
+        arguments = "{paths[other]} {paths[one]}"
+        together = price_into_out(arguments)
+        if together != alone[one] and together != alone[other] { misreported.push(arguments) }
+      }
+    }
+
+    expect misreported == []
+  })
+}
+
 test "a wrong command line exits with 2" with scenarios {
   with_tool(() => {
     expect price_into_out("")
