@@ -35,7 +35,8 @@ None.
 - A batch with no final line break is reported as cut off, even if it's empty or its rows have other
   faults. One that isn't UTF-8, as when it's cut inside a character, is reported as that instead.
 - A priced file has its batch's file name, so two batches with one name are refused, even from
-  different folders.
+  different folders. If both are folders, or both end in a slash, the message says why the first
+  can't be read.
 - A priced file keeps its batch's order of rows, gives times in UTC, and leaves out other columns.
 - The summary is sorted by merchant, byte by byte, and then by month. A run may cover several months.
 - An id or a merchant that's empty, or begins or ends with a space, is refused. That's any Unicode

@@ -89,11 +89,22 @@ fn by_name(files: [cli.File]) -> Map<Text, cli.File> {
 
     (start, after_slash) = file.text().cut_last('/')
     name = after_slash else start
-    if named.has(name) { fail Invalid { reason: "two batches are named {name}" } }
+    if named.get(name) is some(first) {
+      // Renaming wouldn't help if neither is a file. Reading the first fails with the real reason.
+      if name.is_empty() or (is_folder(first) and is_folder(file)) { _ = read(first) }
+      fail Invalid { reason: "two batches are named {name}" }
+    }
+
     named[name] = file
   }
 
   named
+}
+
+// This only chooses between two messages, so it's false for a path that can't be looked at.
+fn is_folder(file: cli.File) -> Bool {
+  stat = io.stat(file.path()) catch _ { return false }
+  stat?.kind == :folder
 }
 
 // The folder appears whole or not at all. It never replaces one that has files in it, so an input
