@@ -121,7 +121,13 @@ spec fn was_read(name: Text, payments: [Payment]) -> Bool {
 }
 
 spec fn had_bad_batch() -> Bool {
-  read failed _ or any read(_, _) returned text { inputs.parse_batch(text) fails _ }
+  read failed _ or any read(_, _) returned text { is_invalid_batch(text) }
+}
+
+// This is opaque because the run's proof runs out of time if it looks into the reader's reasons.
+spec fn is_invalid_batch(text: Str) -> Bool {
+  opaque
+  inputs.parse_batch(text) fails _
 }
 
 spec fn had_repeat() -> Bool {
@@ -194,7 +200,7 @@ fn record_batch(name: Str, text: Str) -> Batch {
     succeeds and request is :record(sent) and sent.value == result.payments.value
   }
 
-  claim if fails { inputs.parse_batch(text) fails _ }
+  claim if fails { is_invalid_batch(text) }
 
   payments = on_another_core(() => Frozen.of(inputs.parse_batch(text))) catch e {
     fail Invalid { reason: "{name}: {e.reason}" }
