@@ -51,7 +51,7 @@ spec fn priced_header() -> [u8] {
 spec fn payment_cells(payment: Payment) -> [u8] {
   first_cell(payment.id)
     + next_cell(payment.merchant)
-    + next_cell("{payment.cleared_at}")
+    + next_cell("{payment.cleared_at.instant}")
     + next_cell(money.written(payment.amount.units))
 }
 
