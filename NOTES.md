@@ -15,6 +15,13 @@ None.
 7. A run leaves all of its output or none of it.
 8. A batch that's cut off anywhere but just after a line break is never priced.
 9. A payment counts in the UTC calendar month in which it cleared, leap seconds included.
+10. For each merchant and month, the earlier run's fees plus `to_bill` equal this run's fees, to the
+    cent. So a chain of nightly bills adds up to the last summary.
+11. Every changed fee is listed once, and no earlier payment is dropped without `--allow-removed`.
+12. The corrections and the bill are the same however either run's files were split or ordered, and
+    with any number of workers.
+13. A damaged earlier run is never billed against, and every folder that a run wrote is accepted.
+14. `--since` changes nothing in the earlier run's folder, or in this run's priced files and summary.
 
 ## Other rules that a user would notice
 - A volume exactly at a threshold is past it. With a threshold of 1,000.00, the payment that brings
@@ -55,3 +62,20 @@ None.
   its group or access list. To control who can read the output, set those on the folder above.
 - A run that's killed while saving leaves a private folder, .partial-tree-of-NAME, beside `--out`.
   The next run with that `--out` removes it. A batch can't have a name of that form.
+- A payment whose fee and month are the same as in the earlier run has no correction, even if its
+  tier, amount or clearing time changed. One that's removed or moved has one, even for a fee of 0.00.
+- A fault in the tiers or batches is reported first, then a damaged earlier run, then missing
+  payments, and last an output that can't be saved.
+- Of several faults in an earlier run, the one reported is the first of these: its summary can't be
+  read or parsed, its `priced` folder can't be listed, a priced file is bad (the first by name), a
+  payment is there twice (the first by merchant and id), or the summary doesn't match.
+- Every file in an earlier run's `priced` folder is read, whatever its name, so a stray one such as
+  .DS_Store refuses the run. A folder inside `priced` is ignored. A link is followed, but one that
+  leads out of the earlier run's folder can't be read.
+- An earlier run's columns are found by name, and its rows may be in any order. A priced row is bad
+  if its payment would be refused in a batch, its tier is below 1, or its earlier volume or fee isn't
+  digits with up to two decimal places. So is one whose fee is more than twice the largest amount,
+  which no table of tiers can give.
+- An earlier summary doesn't match if it has a merchant and month twice, or one with no priced rows.
+- `--out` can't be the `--since` folder or be inside it. That exits with 3.
+- If the bill's total can't be printed, a line on standard error says so.
