@@ -2,6 +2,8 @@
 import ./clearing { ClearingTime }
 import ./money { Amount }
 import ./payments { Id, Payment }
+import ./pricing { Priced }
+import ./runs { Run }
 import ./tiers { Schedule, Tier }
 
 pub fn payment(id: Id, merchant: Id, cleared_at: Str, amount: Amount) -> Payment {
@@ -68,4 +70,13 @@ pub fn Sample.tier_and_fee(self, all: [Sample]) -> (Int, Int) {
     1000..=1499 => (2, (@cents * 25 + 500) / 1000 + 10)
     else => (3, (@cents * 10 + 500) / 1000)
   }
+}
+
+pub fn run_of(rows: [Priced]) -> Run {
+  var run = Run()
+  for row in rows {
+    if not run.add(row) { panic("a sample run has no repeats") }
+  }
+
+  run
 }
