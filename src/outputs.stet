@@ -1,5 +1,7 @@
-// Writes a priced batch and the summary as CSV.
+// Writes a priced batch, the summary, the corrections and the bill as CSV.
 import csv
+import ./billing { Line }
+import ./corrections { Correction }
 import ./money
 import ./payments { Account, Payment }
 import ./pricing { Priced, Summary, Totals }
@@ -115,6 +117,60 @@ spec fn summary_line(account: Account, totals: Totals) -> [u8] {
     + next_cell(money.written(totals.volume))
     + next_cell(money.written(totals.fees))
     + "\n"
+}
+
+const correction_columns: List<Text> = [
+  "merchant", "month", "payment_id", "reason", "old_tier", "new_tier", "old_fee", "new_fee",
+  "difference",
+]
+
+pub fn corrections_file(all: [Correction]) -> Text {
+  var out = new_writer()
+  out.write_row(correction_columns)
+  for correction in all { write_correction(edit out, correction) }
+  out.take_text()
+}
+
+fn write_correction(edit out: csv.Writer, correction: Correction) {
+  out.write_cell(correction.account.merchant)
+  out.write_cell("{correction.account.month}")
+  out.write_cell(correction.id)
+  out.write_cell(correction.reason.name)
+  out.write_cell("{correction.old_tier + 1}")
+  out.write_cell(if correction.new_tier is some(tier) { "{tier + 1}" } else { "" })
+  out.write_cell(money.format(correction.old_fee))
+  out.write_cell(money.format(correction.new_fee))
+  out.write_cell(money.format_signed(correction.difference()))
+  out.end_row()
+}
+
+const bill_columns: List<Text> = [
+  "merchant", "month", "fees_before", "added_payments", "added_fees", "corrections", "to_bill",
+]
+
+// The rows are sorted as the summary's are.
+pub fn bill_file(lines: Map<Account, Line>) -> Text {
+  var out = new_writer()
+  out.write_row(bill_columns)
+  for account in lines.keys().sorted() { write_line(edit out, account, lines[account]) }
+  out.take_text()
+}
+
+fn write_line(edit out: csv.Writer, account: Account, line: Line) {
+  out.write_cell(account.merchant)
+  out.write_cell("{account.month}")
+  out.write_cell(money.format(line.fees_before))
+  out.write_cell("{line.added_payments}")
+  out.write_cell(money.format(line.added_fees))
+  out.write_cell(money.format_signed(line.corrections))
+  out.write_cell(money.format_signed(line.to_bill()))
+  out.end_row()
+}
+
+// The one line that's printed for a bill.
+pub fn bill_total(total: Line) -> Text {
+  "added {money.format(total.added_fees)}, corrections {money.format_signed(total.corrections)}, "
+    + "to bill {money.format_signed(total.to_bill())}\n"
 }
 
 // A cell is quoted if it needs to be, and is otherwise unaltered.

@@ -1,5 +1,7 @@
+import ./billing { Bill }
 import ./payments { Payment }
-import ./samples { payment }
+import ./samples { payment, run_of }
+import ./runs { Run }
 
 fn at_base_tier(payment: Payment, fee: u16) -> Priced {
   Priced { payment, earlier_volume: 0, tier: 0, fee }
@@ -27,4 +29,50 @@ test "the summary is sorted by merchant, and then by month" {
     bolt,2026-11,1,1.00,0.03
 
     """
+}
+
+test "corrections and the bill show credits, and never a negative zero" {
+  cheaper = payment("007", "Acme, Inc.", "2027-01-05T10:00:00Z", 100)
+  dearer = payment("=1", "Acme, Inc.", "2027-01-06T10:00:00Z", 100)
+  free = payment("1", "bolt", "2027-01-05T10:00:00Z", 0)
+  withdrawn = payment("2", "bolt", "2026-12-05T10:00:00Z", 1)
+  bill = Bill(
+    run_of([
+      at_base_tier(free, 0),
+      at_base_tier(withdrawn, 33),
+      Priced { ..at_base_tier(dearer, 280), tier: 1 },
+      at_base_tier(cheaper, 320),
+    ]),
+    run_of([
+      at_base_tier(payment("3", "Acme, Inc.", "2027-01-07T10:00:00Z", 0), 30),
+      at_base_tier(dearer, 320),
+      Priced { ..at_base_tier(cheaper, 280), tier: 1 },
+    ]),
+  )
+
+  expect corrections_file(bill.corrections) == """
+    merchant,month,payment_id,reason,old_tier,new_tier,old_fee,new_fee,difference
+    "Acme, Inc.",2027-01,007,repriced,1,2,3.20,2.80,-0.40
+    "Acme, Inc.",2027-01,=1,repriced,2,1,2.80,3.20,0.40
+    bolt,2026-12,2,removed,1,,0.33,0.00,-0.33
+    bolt,2027-01,1,removed,1,,0.00,0.00,0.00
+
+    """
+  expect bill_file(bill.lines) == """
+    merchant,month,fees_before,added_payments,added_fees,corrections,to_bill
+    "Acme, Inc.",2027-01,6.00,1,0.30,0.00,0.30
+    bolt,2026-12,0.33,0,0.00,-0.33,-0.33
+    bolt,2027-01,0.00,0,0.00,0.00,0.00
+
+    """
+  expect bill_total(bill.total()) == "added 0.30, corrections -0.33, to bill -0.03\n"
+}
+
+test "an empty bill still has its headers" {
+  bill = Bill(Run(), Run())
+  expect corrections_file(bill.corrections)
+    == "merchant,month,payment_id,reason,old_tier,new_tier,old_fee,new_fee,difference\n"
+  expect bill_file(bill.lines)
+    == "merchant,month,fees_before,added_payments,added_fees,corrections,to_bill\n"
+  expect bill_total(bill.total()) == "added 0.00, corrections 0.00, to bill 0.00\n"
 }
