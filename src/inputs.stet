@@ -1,6 +1,9 @@
-// Reads the table of tiers and the clearing files, which are both CSV.
+// Reads the table of tiers, the clearing files and an earlier run's files, which are all CSV.
 import csv
-import ./payments { Payment }
+import format { Flat }
+import ./money { Figure }
+import ./payments { Account, Payment }
+import ./pricing { Priced, Totals }
 import ./tiers { Schedule, Tier }
 
 // Says what's wrong with a file's contents, for the user.
@@ -20,6 +23,43 @@ pub fn parse_batch(text: Str) -> List<Payment> {
   }
 
   parse_rows<Payment>(text)
+}
+
+data PricedRow { payment: Flat<Payment>, earlier_volume: Figure, tier: TierNumber, fee: Fee }
+PricedRow is csv.Csv
+
+type TierNumber = Size where it >= 1
+
+// A fee is at most all of a payment plus a fixed part. Larger ones could overflow a total.
+type Fee = Figure where it.cents <= 2 * i128(Int.max_value()), "is more than any tier can charge"
+
+pub fn parse_priced_file(text: Str) -> List<Priced> {
+  parse_saved_rows<PricedRow>(text).map(row => Priced {
+    payment: row.payment.value,
+    earlier_volume: row.earlier_volume.cents,
+    tier: row.tier - 1,
+    fee: row.fee.cents,
+  })
+}
+
+data SummaryRow { account: Flat<Account>, payments: Size, volume: Figure, fees: Figure }
+SummaryRow is csv.Csv
+
+pub fn parse_summary(text: Str) -> List<(Account, Totals)> {
+  parse_saved_rows<SummaryRow>(text).map(
+    row => (
+      row.account.value,
+      Totals { payments: row.payments, volume: row.volume.cents, fees: row.fees.cents },
+    )
+  )
+}
+
+fn parse_saved_rows<Row: csv.Csv + Owned>(text: Str) -> List<Row> {
+  if not text.ends_with("\n") {
+    fail Invalid { reason: "it may be cut off, since it doesn't end with a line break" }
+  }
+
+  parse_rows<Row>(text)
 }
 
 fn parse_rows<Row: csv.Csv + Owned>(text: Str) -> List<Row> {
