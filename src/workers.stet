@@ -331,6 +331,6 @@ fn summarize(files: [PricedFile]) -> Summary {
 
 // Tasks share one core, so a worker does its heavy work elsewhere, and leaves this core to the
 // bookkeeper.
-inline fn on_another_core<R: Copy + Owned, E: Copy>(work: pure fn() -> R fails E) -> R fails E {
+pub inline fn on_another_core<R: Copy + Owned, E: Copy>(work: pure fn() -> R fails E) -> R fails E {
   cores.compute(work) else panic("nothing cancels a worker")
 }

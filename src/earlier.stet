@@ -1,0 +1,96 @@
+// Reads the folder that an earlier run saved, and refuses it if it's damaged.
+import io
+import tasks
+import ./inputs { Invalid }
+import ./payments { Account, PaymentKey }
+import ./pricing { Priced, Summary, Totals }
+import ./runs { Run }
+import ./workers { WorkerCount, on_another_core }
+
+// The files are only kept to say where a payment is.
+pub type EarlierRun { pub readonly run: Run, files: List<SavedFile> }
+
+type SavedFile { path: Text, rows: Frozen<List<Priced>> }
+type Reading = parsed(SavedFile) | refused(Invalid)
+
+pub fn read(folder: Path, workers: WorkerCount) -> EarlierRun {
+  summary_path: Path = "{folder}/summary.csv"
+  summary_text = read_text(summary_path)
+  summary = inputs.parse_summary(summary_text) catch e {
+    fail Invalid { reason: "{summary_path}: {e.reason}" }
+  }
+
+  files = read_priced_files("{folder}/priced", workers)
+  run = join(files)
+  if not is_summary_right(summary, run) {
+    fail Invalid { reason: "{summary_path}: the summary doesn't match the priced files' rows" }
+  }
+
+  EarlierRun { run, files }
+}
+
+fn read_priced_files(folder: Path, workers: WorkerCount) -> List<SavedFile> {
+  entries = io.list(folder) catch e { fail Invalid { reason: "{e.unquoted()}" } }
+  names = entries.filter(entry => entry.stat.kind is :file | :link).map(entry => entry.name)
+
+  // As with batches, each worker returns its failure, so that the first by name is reported.
+  readings = tasks.map(names, max_tasks: workers, name => {
+    Reading.parsed(read_priced_file("{folder}/{name}")) catch e { :refused(e) }
+  })
+
+  readings.map(reading => match reading {
+    :parsed(file) => file
+    :refused(invalid) => fail invalid
+  })
+}
+
+fn read_priced_file(path: Path) -> SavedFile {
+  text = read_text(path)
+  rows = on_another_core(() => Frozen.of(inputs.parse_priced_file(text))) catch e {
+    fail Invalid { reason: "{path}: {e.reason}" }
+  }
+
+  SavedFile { path: "{path}", rows }
+}
+
+fn read_text(path: Path) -> Text {
+  io.read_text(path) catch e { fail Invalid { reason: "{e.unquoted()}" } }
+}
+
+fn join(files: [SavedFile]) -> Run {
+  var run = Run(), repeats = List<PaymentKey>()
+  for file in files {
+    for row in file.rows.value {
+      if not run.add(row) { repeats.push(row.payment.key()) }
+    }
+  }
+
+  key = repeats.min() else return run
+  fail Invalid {
+    reason: "payment {key.id} of {key.merchant} appears more than once, in {places_of(key, files)}",
+  }
+}
+
+fn is_summary_right(written: [(Account, Totals)], run: Run) -> Bool {
+  var summary = Summary()
+  for _, row in run.rows { summary.add(row) }
+
+  // The sizes differ if the summary has an account twice.
+  written.size == summary.totals.size and summary.agrees_with(Map.of_pairs(written))
+}
+
+fn places_of(key: PaymentKey, files: [SavedFile]) -> Text {
+  holders = files.filter(file => file.rows.value.any(row => row.payment.key() == key))
+  holders.map(file => file.path).join(", ")
+}
+
+// A batch that was forgotten mustn't become a credit.
+pub fn EarlierRun.refuse_missing(self, current: Run) {
+  missing = @run.rows.filter_map((key, _) => if current.rows.has(key) { none } else { key })
+  first = missing.min() else return
+  fail Invalid {
+    reason: "this run is missing {missing.size.with_noun("earlier payment", "earlier payments")}, "
+      + "starting with {first.id} of {first.merchant} in {places_of(first, @files)} "
+      + "(to credit what's missing, give --allow-removed)",
+  }
+}
