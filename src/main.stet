@@ -1,12 +1,17 @@
-// tier-pricer --tiers FILE --out FOLDER [--workers N] BATCH...
+// tier-pricer --tiers FILE --out FOLDER [--workers N] [--since FOLDER [--allow-removed]] BATCH...
 //
-// This module has the command line and the files. workers.stet does the pricing.
+// This module has the command line and the files. workers.stet does the pricing, earlier.stet reads
+// an earlier run, and billing.stet compares the two.
 import cli
 import cores
 import file_trees
 import io
 import system
+import ./billing { Bill }
+import ./earlier
 import ./inputs { Invalid }
+import ./outputs
+import ./runs { Run }
 import ./tiers { Schedule }
 import ./workers { Report, WorkerCount }
 
@@ -15,13 +20,17 @@ data Options {
   tiers: cli.File,        // the table of tiers
   out: cli.File,          // a new or empty folder for the priced files and the summary
   workers: WorkerCount?,  // how many batches to work on at once, by default one for each core
+  since: cli.File?,       // an earlier run's output, to say what to bill since then
+  allow_removed: Bool,    // credit the earlier run's payments that this one doesn't have
   batches: BatchFiles,    // the clearing files, in any order
-}
+} where since is not none or not allow_removed, "--allow-removed needs --since"
+
+fn Options.worker_count(self) -> WorkerCount { @workers else cores.count() }
 
 type BatchFiles = List<cli.File> where it.size > 0
 
 Options is cli.Cli {
-  tiers as "--tiers FILE", out as "--out FOLDER", batches as "BATCH"
+  tiers as "--tiers FILE", out as "--out FOLDER", since as "--since FOLDER", batches as "BATCH"
 }
 
 // Files are only written as part of a whole folder, and only from a finished run's report.
@@ -34,7 +43,7 @@ claim never uses files except [
 
 claim never uses file_trees.save_tree_with except [save]
 
-claim before save(report, _) {
+claim before save(report, _, _) {
   last workers.price_all returned priced and identical(priced, report)
 }
 
@@ -46,12 +55,14 @@ fn main() -> u8 {
 
   options = cli.read<Options>("tier-pricer") catch e { return cli.report(e) }
   report = price(options) catch e { return report_error(1, e.reason) }
-  save(report, options.out) catch e {
-    return report_error(3, "can't save the output: {e.operator_message()}")
-  }
-
+  bill = bill_if_asked(report, options) catch e { return report_error(1, e.reason) }
+  refuse_out_in_earlier_run(options) catch e { return cannot_save(e.reason) }
+  save(report, bill, options.out) catch e { return cannot_save("{e.operator_message()}") }
+  if bill is some(saved) { print_total(saved) }
   0
 }
+
+fn cannot_save(reason: Str) -> u8 { report_error(3, "can't save the output: {reason}") }
 
 fn report_error(exit_code: u8, message: Str) -> u8 {
   io.report(exit_code, "tier-pricer: {system.unquoted_line(message)}")
@@ -60,12 +71,26 @@ fn report_error(exit_code: u8, message: Str) -> u8 {
 fn price(options: Options) -> Report {
   schedule = read_schedule(options.tiers)
   files = by_name(options.batches)
-  workers.price_all(
-    schedule,
-    files.keys(),
-    options.workers else cores.count(),
-    name => read(files[name]),
-  )
+  workers.price_all(schedule, files.keys(), options.worker_count(), name => read(files[name]))
+}
+
+fn bill_if_asked(report: Report, options: Options) -> Bill? {
+  folder = try options.since
+  before = earlier.read(folder.path(), options.worker_count())
+  current = run_of(report)
+  if not options.allow_removed { before.refuse_missing(current) }
+  Bill(before.run, current)
+}
+
+fn run_of(report: Report) -> Run {
+  var run = Run()
+  for file in report.batches {
+    for row in file.rows.value {
+      if not run.add(row) { panic("the workers refuse a repeated payment") }
+    }
+  }
+
+  run
 }
 
 fn read_schedule(file: cli.File) -> Schedule {
@@ -107,9 +132,21 @@ fn is_folder(file: cli.File) -> Bool {
   stat?.kind == :folder
 }
 
+// The earlier run's folder is the record of what was billed, so nothing is added to it.
+fn refuse_out_in_earlier_run(options: Options) {
+  folder = options.since else return
+  is_inside = io.is_within(options.out.path(), folder.path()) catch e {
+    fail Invalid { reason: "{e.unquoted()}" }
+  }
+
+  if is_inside {
+    fail Invalid { reason: "{options.out.text()}: it's in the earlier run's folder" }
+  }
+}
+
 // The folder appears whole or not at all. It never replaces one that has files in it, so an input
 // can't be overwritten, and no file from an earlier run can sit beside this run's summary.
-fn save(report: Report, out: cli.File) {
+fn save(report: Report, bill: Bill?, out: cli.File) {
   claim succeeds == (file_trees.save_tree_with returned _)
 
   options = system.TreeOptions {
@@ -127,5 +164,16 @@ fn save(report: Report, out: cli.File) {
     }
 
     tree.add_file("summary.csv", add => add(report.summary))
+    if bill is some(due) {
+      tree.add_file("corrections.csv", add => add(outputs.corrections_file(due.corrections)))
+      tree.add_file("bill.csv", add => add(outputs.bill_file(due.lines)))
+    }
   })
+}
+
+// The bill is saved by now, so a failure here mustn't make a script think that it wasn't.
+fn print_total(bill: Bill) {
+  io.write_stdout(outputs.bill_total(bill.total())) catch e {
+    io.print_error("tier-pricer: the bill was saved, but its total wasn't printed: {e.unquoted()}")
+  }
 }

@@ -30,7 +30,7 @@ pub type Report {
 pub type PricedFile {
   pub readonly name: Text,
   pub readonly text: Frozen<Text>,
-  rows: Frozen<List<Priced>>,
+  pub readonly rows: Frozen<List<Priced>>,
 }
   claim @text.value == outputs.priced_text(@rows.value)
 
