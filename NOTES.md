@@ -70,8 +70,8 @@ None.
   read or parsed, its `priced` folder can't be listed, a priced file is bad (the first by name), a
   payment is there twice (the first by merchant and id), or the summary doesn't match.
 - Every file in an earlier run's `priced` folder is read, whatever its name, so a stray one such as
-  .DS_Store refuses the run. A folder inside `priced` is ignored. A link is followed, but one that
-  leads out of the earlier run's folder can't be read.
+  .DS_Store refuses the run. A folder or a pipe inside `priced` is ignored. A link is followed, but
+  one that leads out of `priced` can't be read.
 - An earlier run's columns are found by name, and its rows may be in any order. A priced row is bad
   if its payment would be refused in a batch, its tier is below 1, or its earlier volume or fee isn't
   digits with up to two decimal places. So is one whose fee is more than twice the largest amount,
