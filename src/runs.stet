@@ -3,11 +3,21 @@ import ./payments { PaymentKey }
 import ./pricing { Priced }
 
 pub type Run { pub readonly rows: Map<PaymentKey, Priced> }
+  // Each payment is there once, under its own merchant and id.
+  claim every key, row in @rows { row.payment.key() == key }
+  claim @rows.values().all_distinct(row => row.payment.key())
 
-pub fn Run.new() -> Run { Run { rows: Map() } }
+pub fn Run.new() -> Run {
+  claim result.rows.is_empty()
+
+  Run { rows: Map() }
+}
 
 // Returns false, and changes nothing, if the run already has this payment.
 pub fn Run.add(edit self, row: Priced) -> Bool {
+  claim result == not (old @rows).values().any(other => other.payment.key() == row.payment.key())
+  claim @rows.values() == if result { old @rows.values() + [row] } else { old @rows.values() }
+
   key = row.payment.key()
   if @rows.has(key) { return false }
   @rows[key] = row
