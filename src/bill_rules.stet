@@ -1,6 +1,8 @@
 // The rules that must hold of any bill. They follow from how billing.stet says that one is made.
-import ./billing { Bill, differences_in, fees_added, fees_in, is_added_to, is_bill_for }
-import ./corrections { Correction, are_corrections, due }
+import ./billing {
+  Bill, added_count, differences_in, fees_added, fees_in, has_account, is_added_to, is_bill_for,
+}
+import ./corrections { Correction, are_corrections, due, is_in_order }
 import ./payments { Account, PaymentKey }
 import ./pricing { Priced }
 import ./runs { Run }
@@ -127,4 +129,97 @@ spec fn fee_if_same(before: Priced, row: Priced, account: Account) -> Int {
 pub spec fn to_bill_in(bill: Bill, account: Account) -> Int {
   line = bill.lines.get(account) else return 0
   line.added_fees + line.corrections
+}
+
+// The same rows give the same corrections and bill, however either run's were split or ordered.
+pub proof fn there_is_one_bill(
+  bill: Bill,
+  earlier: Run,
+  current: Run,
+  other_bill: Bill,
+  other_earlier: Run,
+  other_current: Run,
+) {
+  require is_bill_for(bill, earlier, current)
+    and is_bill_for(other_bill, other_earlier, other_current)
+  require is_permutation(earlier.rows.values(), other_earlier.rows.values())
+  require is_permutation(current.rows.values(), other_current.rows.values())
+
+  claim bill.corrections == other_bill.corrections
+  claim every account: Account { bill.lines.get(account) == other_bill.lines.get(account) }
+
+  order_does_not_change_lookups(earlier, other_earlier)
+  order_does_not_change_lookups(current, other_current)
+  there_is_one_list_of_corrections(
+    bill.corrections, earlier, current, other_bill.corrections, other_earlier, other_current,
+  )
+  prove every account: Account { bill.lines.get(account) == other_bill.lines.get(account) } by {
+    prove every row: Priced {
+      is_added_to(account, row, earlier) == is_added_to(account, row, other_earlier)
+    }
+
+    prove fees_in(earlier, account) == fees_in(other_earlier, account)
+    prove has_account(earlier, account) == has_account(other_earlier, account)
+    prove has_account(current, account) == has_account(other_current, account)
+    prove added_count(current.rows.values(), earlier, account)
+      == added_count(other_current.rows.values(), other_earlier, account)
+    prove fees_added(current.rows.values(), earlier, account)
+      == fees_added(other_current.rows.values(), other_earlier, account)
+  }
+}
+
+proof fn order_does_not_change_lookups(one: Run, another: Run) {
+  require is_permutation(one.rows.values(), another.rows.values())
+
+  claim every key: PaymentKey { one.rows.get(key) == another.rows.get(key) }
+}
+
+proof fn there_is_one_list_of_corrections(
+  listed: [Correction],
+  earlier: Run,
+  current: Run,
+  other_listed: [Correction],
+  other_earlier: Run,
+  other_current: Run,
+) {
+  require are_corrections(listed, earlier, current)
+    and are_corrections(other_listed, other_earlier, other_current)
+  require is_permutation(earlier.rows.values(), other_earlier.rows.values())
+  require every key: PaymentKey { current.rows.get(key) == other_current.rows.get(key) }
+
+  claim listed == other_listed
+
+  no_corrections_tie(listed, earlier, current)
+  no_corrections_tie(other_listed, other_earlier, other_current)
+  prove every row: Priced { due(row, current) == due(row, other_current) }
+  prove every correction in listed { other_listed.has(correction) }
+  prove every correction in other_listed { listed.has(correction) }
+  same_members_sorted(listed, other_listed, is_in_order)
+}
+
+proof fn no_corrections_tie(listed: [Correction], earlier: Run, current: Run) {
+  require are_corrections(listed, earlier, current)
+
+  claim listed.strictly_sorted(is_in_order)
+
+  all = earlier.rows.values().filter_map(before => due(before, current))
+  distinct_rows_have_distinct_corrections(earlier.rows.values(), current)
+  permutation_distinct(listed, all, correction => (correction.account.merchant, correction.id))
+}
+
+proof fn distinct_rows_have_distinct_corrections(rows: [Priced], current: Run) {
+  require rows.all_distinct(row => row.payment.key())
+
+  claim rows
+    .filter_map(before => due(before, current))
+    .all_distinct(correction => (correction.account.merchant, correction.id))
+
+  last = rows.last() else return
+  others = rows[..rows.size - 1]
+  distinct_rows_have_distinct_corrections(others, current)
+  no_more_corrections_than_rows(others, current, last)
+  prove others.count(row => row.payment.key() == last.payment.key()) == 0
+  prove every correction in others.filter_map(before => due(before, current)) {
+    not is_for(correction, last)
+  }
 }
