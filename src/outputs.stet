@@ -125,23 +125,66 @@ const correction_columns: List<Text> = [
 ]
 
 pub fn corrections_file(all: [Correction]) -> Text {
+  claim result == corrections_text(all)
+
   var out = new_writer()
   out.write_row(correction_columns)
-  for correction in all { write_correction(edit out, correction) }
+  for at, correction in all {
+    invariant is_ready(out) and out.pending_text() == corrections_text(all[..at])
+
+    write_correction(edit out, correction)
+  }
+
   out.take_text()
 }
 
 fn write_correction(edit out: csv.Writer, correction: Correction) {
+  proved require is_ready(out)
+
+  claim is_ready(out)
+    and out.pending_text() == (old out).pending_text() + correction_line(correction)
+
+  spec start = out.pending_text()
   out.write_cell(correction.account.merchant)
   out.write_cell("{correction.account.month}")
   out.write_cell(correction.id)
   out.write_cell(correction.reason.name)
+  prove out.pending_text() == start + reason_cells(correction) + "\n"
   out.write_cell("{correction.old_tier + 1}")
   out.write_cell(if correction.new_tier is some(tier) { "{tier + 1}" } else { "" })
+  prove out.pending_text() == start + reason_cells(correction) + tier_cells(correction) + "\n"
   out.write_cell(money.format(correction.old_fee))
   out.write_cell(money.format(correction.new_fee))
   out.write_cell(money.format_signed(correction.difference()))
   out.end_row()
+}
+
+spec fn corrections_text(all: [Correction]) -> [u8] {
+  opaque
+  csv.format_row(correction_columns, 9, ',')
+    + "\n"
+    + all.flat_map(correction => correction_line(correction))
+}
+
+spec fn reason_cells(correction: Correction) -> [u8] {
+  first_cell(correction.account.merchant)
+    + next_cell("{correction.account.month}")
+    + next_cell(correction.id)
+    + next_cell(correction.reason.name)
+}
+
+spec fn tier_cells(correction: Correction) -> [u8] {
+  next_cell(signed_decimal(correction.old_tier + 1))
+    + next_cell(if correction.new_tier is some(tier) { signed_decimal(tier + 1) } else { [] })
+}
+
+spec fn correction_line(correction: Correction) -> [u8] {
+  reason_cells(correction)
+    + tier_cells(correction)
+    + next_cell(money.written(correction.old_fee))
+    + next_cell(money.written(correction.new_fee))
+    + next_cell(money.written(correction.new_fee - correction.old_fee))
+    + "\n"
 }
 
 const bill_columns: List<Text> = [
@@ -150,21 +193,57 @@ const bill_columns: List<Text> = [
 
 // The rows are sorted as the summary's are.
 pub fn bill_file(lines: Map<Account, Line>) -> Text {
+  claim result == bill_text(lines, lines.keys().sorted())
+
   var out = new_writer()
   out.write_row(bill_columns)
-  for account in lines.keys().sorted() { write_line(edit out, account, lines[account]) }
+  accounts = lines.keys().sorted()
+  for at, account in accounts {
+    invariant is_ready(out) and out.pending_text() == bill_text(lines, accounts[..at])
+
+    write_line(edit out, account, lines[account])
+  }
+
   out.take_text()
 }
 
 fn write_line(edit out: csv.Writer, account: Account, line: Line) {
+  proved require is_ready(out)
+
+  claim is_ready(out) and out.pending_text() == (old out).pending_text() + bill_line(account, line)
+
+  spec start = out.pending_text()
   out.write_cell(account.merchant)
   out.write_cell("{account.month}")
   out.write_cell(money.format(line.fees_before))
   out.write_cell("{line.added_payments}")
+  prove out.pending_text() == start + opening_cells(account, line) + "\n"
   out.write_cell(money.format(line.added_fees))
   out.write_cell(money.format_signed(line.corrections))
   out.write_cell(money.format_signed(line.to_bill()))
   out.end_row()
+}
+
+spec fn bill_text(lines: Map<Account, Line>, accounts: [Account]) -> [u8] {
+  opaque
+  csv.format_row(bill_columns, 7, ',')
+    + "\n"
+    + accounts.flat_map(account => bill_line(account, lines.get(account) else Line {}))
+}
+
+spec fn opening_cells(account: Account, line: Line) -> [u8] {
+  first_cell(account.merchant)
+    + next_cell("{account.month}")
+    + next_cell(money.written(line.fees_before))
+    + next_cell(signed_decimal(line.added_payments))
+}
+
+spec fn bill_line(account: Account, line: Line) -> [u8] {
+  opening_cells(account, line)
+    + next_cell(money.written(line.added_fees))
+    + next_cell(money.written(line.corrections))
+    + next_cell(money.written(line.added_fees + line.corrections))
+    + "\n"
 }
 
 // The one line that's printed for a bill.
