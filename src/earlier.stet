@@ -3,23 +3,28 @@ import io
 import tasks
 import ./inputs { Invalid }
 import ./payments { Account, PaymentKey }
-import ./pricing { Priced, Summary, Totals }
+import ./pricing { Priced, Summary, Totals, is_summary_of }
 import ./runs { Run }
 import ./workers { WorkerCount, on_another_core }
 
 // The files are only kept to say where a payment is.
 pub type EarlierRun { pub readonly run: Run, files: List<SavedFile> }
+  // The run has each row of the files, and no payment twice.
+  claim @run.rows.values() == rows_of(@files)
+
+spec fn rows_of(files: [SavedFile]) -> [Priced] { files.flat_map(file => file.rows.value) }
 
 type SavedFile { path: Text, rows: Frozen<List<Priced>> }
 type Reading = parsed(SavedFile) | refused(Invalid)
 
 pub fn read(folder: Path, workers: WorkerCount) -> EarlierRun {
-  summary_path: Path = "{folder}/summary.csv"
-  summary_text = read_text(summary_path)
-  summary = inputs.parse_summary(summary_text) catch e {
-    fail Invalid { reason: "{summary_path}: {e.reason}" }
+  // The summary that was read gives exactly the totals of the rows.
+  claim if succeeds {
+    any read_summary(_) returned summary { gives_totals_of(summary, result.run) }
   }
 
+  summary_path: Path = "{folder}/summary.csv"
+  summary = read_summary(summary_path)
   files = read_priced_files("{folder}/priced", workers)
   run = join(files)
   if not is_summary_right(summary, run) {
@@ -27,6 +32,11 @@ pub fn read(folder: Path, workers: WorkerCount) -> EarlierRun {
   }
 
   EarlierRun { run, files }
+}
+
+fn read_summary(path: Path) -> List<(Account, Totals)> {
+  text = read_text(path)
+  inputs.parse_summary(text) catch e { fail Invalid { reason: "{path}: {e.reason}" } }
 }
 
 fn read_priced_files(folder: Path, workers: WorkerCount) -> List<SavedFile> {
@@ -58,9 +68,17 @@ fn read_text(path: Path) -> Text {
 }
 
 fn join(files: [SavedFile]) -> Run {
+  claim if succeeds { result.rows.values() == rows_of(files) }
+
   var run = Run(), repeats = List<PaymentKey>()
-  for file in files {
-    for row in file.rows.value {
+  for done, file in files {
+    invariant if repeats.is_empty() { run.rows.values() == rows_of(files[..done]) }
+
+    for at, row in file.rows.value {
+      invariant if repeats.is_empty() {
+        run.rows.values() == rows_of(files[..done]) + file.rows.value[..at]
+      }
+
       if not run.add(row) { repeats.push(row.payment.key()) }
     }
   }
@@ -72,11 +90,25 @@ fn join(files: [SavedFile]) -> Run {
 }
 
 fn is_summary_right(written: [(Account, Totals)], run: Run) -> Bool {
+  claim if result { gives_totals_of(written, run) }
+
   var summary = Summary()
-  for _, row in run.rows { summary.add(row) }
+  for _, row in run.rows {
+    invariant summary.priced == run.rows.values()[..run.rows.size - _rest.size()]
+
+    summary.add(row)
+  }
 
   // The sizes differ if the summary has an account twice.
   written.size == summary.totals.size and summary.agrees_with(Map.of_pairs(written))
+}
+
+spec fn gives_totals_of(written: [(Account, Totals)], run: Run) -> Bool {
+  any totals: Map<Account, Totals> {
+    totals == Map.of_pairs(written)
+      and totals.size == written.size
+      and is_summary_of(totals, run.rows.values())
+  }
 }
 
 fn places_of(key: PaymentKey, files: [SavedFile]) -> Text {
@@ -86,6 +118,8 @@ fn places_of(key: PaymentKey, files: [SavedFile]) -> Text {
 
 // A batch that was forgotten mustn't become a credit.
 pub fn EarlierRun.refuse_missing(self, current: Run) {
+  claim succeeds == current.has_all_of(@run)
+
   missing = @run.rows.filter_map((key, _) => if current.rows.has(key) { none } else { key })
   first = missing.min() else return
   fail Invalid {

@@ -34,6 +34,8 @@ type TierNumber = Size where it >= 1
 type Fee = Figure where it.cents <= 2 * i128(Int.max_value()), "is more than any tier can charge"
 
 pub fn parse_priced_file(text: Str) -> List<Priced> {
+  claim if succeeds { text.bytes.last() == '\n' }
+
   parse_saved_rows<PricedRow>(text).map(row => Priced {
     payment: row.payment.value,
     earlier_volume: row.earlier_volume.cents,
@@ -46,6 +48,8 @@ data SummaryRow { account: Flat<Account>, payments: Size, volume: Figure, fees: 
 SummaryRow is csv.Csv
 
 pub fn parse_summary(text: Str) -> List<(Account, Totals)> {
+  claim if succeeds { text.bytes.last() == '\n' }
+
   parse_saved_rows<SummaryRow>(text).map(
     row => (
       row.account.value,

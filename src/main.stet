@@ -7,7 +7,7 @@ import cores
 import file_trees
 import io
 import system
-import ./billing { Bill }
+import ./billing { Bill, is_bill_for }
 import ./earlier
 import ./inputs { Invalid }
 import ./outputs
@@ -47,6 +47,13 @@ claim before save(report, _, _) {
   last workers.price_all returned priced and identical(priced, report)
 }
 
+claim before save(report, bill, _) {
+  last bill_if_asked(priced, _) returned due and identical(priced, report) and identical(due, bill)
+}
+
+// The total is only printed once its bill is saved.
+claim before print_total(_) { save returned _ }
+
 fn main() -> u8 {
   claim save.calls.size <= 1
 
@@ -75,6 +82,20 @@ fn price(options: Options) -> Report {
 }
 
 fn bill_if_asked(report: Report, options: Options) -> Bill? {
+  claim if succeeds { (result is none) == (options.since is none) }
+
+  // It's the bill between the run that was read and this one. No earlier payment is dropped
+  // without --allow-removed.
+  claim if succeeds and result is some(bill) {
+    any earlier.read(_, _) returned before {
+      any current: Run {
+        current.rows.values() == workers.rows_of(report.batches)
+          and is_bill_for(bill, before.run, current)
+          and (options.allow_removed or current.has_all_of(before.run))
+      }
+    }
+  }
+
   folder = try options.since
   before = earlier.read(folder.path(), options.worker_count())
   current = run_of(report)
@@ -83,9 +104,13 @@ fn bill_if_asked(report: Report, options: Options) -> Bill? {
 }
 
 fn run_of(report: Report) -> Run {
+  claim result.rows.values() == workers.rows_of(report.batches)
+
   var run = Run()
-  for file in report.batches {
-    for row in file.rows.value {
+  for done, file in report.batches {
+    for at, row in file.rows.value {
+      invariant run.rows.values() == workers.rows_of(report.batches[..done]) + file.rows.value[..at]
+
       if not run.add(row) { panic("the workers refuse a repeated payment") }
     }
   }

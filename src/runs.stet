@@ -23,3 +23,9 @@ pub fn Run.add(edit self, row: Priced) -> Bool {
   @rows[key] = row
   true
 }
+
+pub spec fn Run.has_all_of(self, other: Run) -> Bool {
+  every wanted in other.rows.values() {
+    any row in @rows.values() { row.payment.key() == wanted.payment.key() }
+  }
+}

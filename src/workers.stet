@@ -34,7 +34,7 @@ pub type PricedFile {
 }
   claim @text.value == outputs.priced_text(@rows.value)
 
-spec fn rows_of(files: [PricedFile]) -> [Priced] { files.flat_map(file => file.rows.value) }
+pub spec fn rows_of(files: [PricedFile]) -> [Priced] { files.flat_map(file => file.rows.value) }
 
 // `repeats` has the payments that the bookkeeper had already seen.
 type Batch { name: Text, payments: Frozen<List<Payment>>, repeats: List<PaymentKey> }
