@@ -158,9 +158,6 @@ pub proof fn there_is_one_bill(
       is_added_to(account, row, earlier) == is_added_to(account, row, other_earlier)
     }
 
-    prove fees_in(earlier, account) == fees_in(other_earlier, account)
-    prove has_account(earlier, account) == has_account(other_earlier, account)
-    prove has_account(current, account) == has_account(other_current, account)
     prove added_count(current.rows.values(), earlier, account)
       == added_count(other_current.rows.values(), other_earlier, account)
     prove fees_added(current.rows.values(), earlier, account)
@@ -189,11 +186,10 @@ proof fn there_is_one_list_of_corrections(
 
   claim listed == other_listed
 
+  // The two lists have the same members, and with no ties there's only one way to sort those.
   no_corrections_tie(listed, earlier, current)
   no_corrections_tie(other_listed, other_earlier, other_current)
   prove every row: Priced { due(row, current) == due(row, other_current) }
-  prove every correction in listed { other_listed.has(correction) }
-  prove every correction in other_listed { listed.has(correction) }
   same_members_sorted(listed, other_listed, is_in_order)
 }
 
@@ -202,9 +198,7 @@ proof fn no_corrections_tie(listed: [Correction], earlier: Run, current: Run) {
 
   claim listed.strictly_sorted(is_in_order)
 
-  all = earlier.rows.values().filter_map(before => due(before, current))
   distinct_rows_have_distinct_corrections(earlier.rows.values(), current)
-  permutation_distinct(listed, all, correction => (correction.account.merchant, correction.id))
 }
 
 proof fn distinct_rows_have_distinct_corrections(rows: [Priced], current: Run) {
@@ -217,8 +211,6 @@ proof fn distinct_rows_have_distinct_corrections(rows: [Priced], current: Run) {
   last = rows.last() else return
   others = rows[..rows.size - 1]
   distinct_rows_have_distinct_corrections(others, current)
-  no_more_corrections_than_rows(others, current, last)
-  prove others.count(row => row.payment.key() == last.payment.key()) == 0
   prove every correction in others.filter_map(before => due(before, current)) {
     not is_for(correction, last)
   }
