@@ -20,7 +20,8 @@ None.
 11. Every changed fee is listed once, and no earlier payment is dropped without `--allow-removed`.
 12. The corrections and the bill are the same however either run's files were split or ordered, and
     with any number of workers.
-13. A damaged earlier run is never billed against, and every folder that a run wrote is accepted.
+13. An earlier run that's cut off, has a bad row or a repeat, or doesn't add up to its summary is
+    never billed against. Every folder that a run wrote is accepted.
 14. `--since` changes nothing in the earlier run's folder, or in this run's priced files and summary.
 
 ## Other rules that a user would notice

@@ -49,6 +49,55 @@ the output can't be saved. NOTES.md has the choices made where the spec is silen
 A run holds every payment in memory. Two million payments in 400 batches took 1.1 GB, and 5.8 s with
 one worker or 3.7 s with four. Most of that 3.7 s is the bookkeeper's, which more workers can't share.
 
+## Billing every night
+
+**The first night's bill is its summary.** On each later night, give all of the batches so far, and
+name the last run that you billed with `--since`:
+
+    tmp/main --tiers example/tiers.csv --out tmp/night1 example/mon.csv
+    tmp/main --tiers example/tiers.csv --since tmp/night1 --out tmp/night2 example/mon.csv example/tue.csv
+
+The first night's summary bills acme 15.10. The second run saves the same priced files and summary as
+it would without `--since`, adds two files beside the summary, and then prints the bill's total:
+
+    added 25.25, corrections -0.40, to bill 24.85
+
+tmp/night2/bill.csv has a row for each merchant and month in either run. `to_bill` is `added_fees`
+plus `corrections`, and a negative figure is a credit. So acme's two bills, 15.10 and 23.10, add up
+to the 38.20 in its latest summary:
+
+    merchant,month,fees_before,added_payments,added_fees,corrections,to_bill
+    acme,2027-01,15.10,1,23.50,-0.40,23.10
+    bolt,2027-01,0.00,1,1.75,0.00,1.75
+
+tmp/night2/corrections.csv has the earlier payments whose fees have to be corrected:
+
+    merchant,month,payment_id,reason,old_tier,new_tier,old_fee,new_fee,difference
+    acme,2027-01,p3,repriced,1,2,3.20,2.80,-0.40
+
+Payments are matched by merchant and id, and earlier tiers and fees are taken as written. `month` is
+the earlier run's, and the reason is the first of these that fits:
+
+| Reason | The payment |
+|-|-|
+| `removed` | isn't in this run, so its whole fee is credited. |
+| `moved` | is now in another month. Its whole fee is credited, and it counts as added there. |
+| `amended` | has another fee, and another amount or clearing time. |
+| `repriced` | has another fee. |
+
+**A run is refused if any earlier payment is missing,** since a batch may have been forgotten. If the
+payments really were withdrawn, add `--allow-removed`. Don't use that to drop an old month's batches,
+since it would credit all of their fees.
+
+**A damaged earlier run is refused too:** one whose summary or priced files can't be read, are cut
+off or have a bad row, that has a payment twice, or whose summary isn't the sum of its priced rows.
+An edit that leaves every row valid and the totals right can't be detected. Both refusals exit with
+1, save nothing and print no total. Once the folder is saved the exit code is 0, even if the total
+can't be printed.
+
+A million payments against an earlier run of 970,000 took 6 s and 0.8 GB with four workers, or 3.5 s
+and 0.5 GB without `--since`.
+
 ## What's proved
 
 The proofs begin with the payments and tiers that the CSV reader returns, or for a clearing time with
@@ -89,6 +138,18 @@ they don't rule out a crash.
 - So the same payments get the same rows and the same totals, however they're split or ordered, and
   a merchant never drops back to a dearer tier within a month.
 
+**Of a run with `--since`,** given the rows that were read from the earlier folder:
+- The bill that's saved is worked out from those rows and from all of this run's priced rows.
+- The corrections are just those that the four reasons call for, sorted by merchant, month and id.
+  Every changed fee is listed, and no payment is listed twice.
+- The bill has a line for each merchant and month in either run, and no other. Its figures are as
+  described above, and the earlier fees plus `to_bill` equal this run's fees.
+- The same rows give the same corrections and bill, whatever order either run has them in.
+- Without `--allow-removed`, nothing is saved unless this run has every earlier payment.
+- Nothing is saved if the earlier rows have a payment twice, or if the summary that was read doesn't
+  give exactly their counts, volumes and fees.
+- The total is only printed after the folder has been saved.
+
 ## What's checked on every run
 
 Before anything is saved, each merchant's summary has to have the count, the volume and the fees
@@ -106,4 +167,10 @@ that the bookkeeper works out from its books. If it doesn't, the run panics and 
 - That the saved files are the same, byte for byte, for any split, order and number of workers.
   They're compared with a slow model on generated payments, and the built program's with another on
   300,000 (test/month.py).
+- That the earlier run is read from the folder that `--since` names, with all of its priced files,
+  and that nothing is saved inside it. That a cut-off file or a bad row there refuses the run, and
+  that whatever a run wrote is read back and accepted.
+- The text of the printed total, and of the messages about missing payments and damage. The built
+  program's corrections, bill and total are compared with a model's on a million payments
+  (test/nights.py), and test/since.py tries odd file names, links and a total that can't be printed.
 - That a kill, a power cut or a failing disk leaves all of the output or none.
