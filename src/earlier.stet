@@ -122,8 +122,9 @@ pub fn EarlierRun.refuse_missing(self, current: Run) {
 
   missing = @run.rows.filter_map((key, _) => if current.rows.has(key) { none } else { key })
   first = missing.min() else return
+  noun = if missing.size == 1 { "payment" } else { "payments" }
   fail Invalid {
-    reason: "this run is missing {missing.size.with_noun("earlier payment", "earlier payments")}, "
+    reason: "this run is missing {missing.size} earlier {noun}, "
       + "starting with {first.id} of {first.merchant} in {places_of(first, @files)} "
       + "(to credit what's missing, give --allow-removed)",
   }

@@ -119,3 +119,13 @@ test "missing payments are counted, and the first by merchant and id is named" {
       + advice,
   }
 }
+
+test "a large count of missing payments is written in plain digits" {
+  rows = List.filled_by(1200, at => "{at},bolt,2027-01-05T09:00:00Z,0.00,0.00,1,0.00\n")
+  put("priced/mon.csv", priced_header + rows.join(""))
+  put("summary.csv", summary_header + "bolt,2027-01,1200,0.00,0.00\n")
+  expect read("old", 1).refuse_missing(Run()) fails Invalid {
+    reason: "this run is missing 1200 earlier payments, starting with 0 of bolt in "
+      + "old/priced/mon.csv (to credit what's missing, give --allow-removed)",
+  }
+}
