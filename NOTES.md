@@ -1,7 +1,12 @@
 # Notes
 
 ## Open questions about the spec
-None.
+- Should `--month` also leave out the other months of the `--since` run? It doesn't, since rules 10
+  and 11 cover every earlier payment. So those payments are missing from this run, which is refused,
+  and `--allow-removed` credits them in full. README.md says how to split such a run by month.
+- Should a payment that's been resent with a time in another month count as `moved` under `--month`?
+  It counts as missing, and with `--allow-removed` as `removed`, since this run doesn't charge it in
+  its new month. That month's own run adds it.
 
 ## Rules that must always hold
 1. A payment's tier depends only on its merchant's payments that cleared earlier in the same month,
@@ -9,7 +14,8 @@ None.
 2. The payment that carries the volume across a threshold is priced at the lower tier, which is the
    one that the merchant was in before it.
 3. Fees are whole cents, and more volume never makes a payment dearer.
-4. Every payment is charged once: none is left out, and none is charged twice.
+4. No payment is charged twice. In a run that's saved, every payment in the batches is either priced
+   or counted as left out, and never both. Only `--month` leaves any out, and just other months'.
 5. Each merchant's summary equals the sum of its priced payments.
 6. The answer is the same however the files are split or ordered, and with any number of workers.
 7. A run leaves all of its output or none of it.
@@ -23,6 +29,8 @@ None.
 13. An earlier run that's cut off, has a bad row or a repeat, or doesn't add up to its summary is
     never billed against. Every folder that a run wrote is accepted.
 14. `--since` changes nothing in the earlier run's folder, or in this run's priced files and summary.
+15. A payment in the chosen month has the same earlier volume, tier and fee as it would without
+    `--month`.
 
 ## Other rules that a user would notice
 - A volume exactly at a threshold is past it. With a threshold of 1,000.00, the payment that brings
@@ -33,7 +41,8 @@ None.
   larger than a tiny payment. All merchants share one table of tiers and one currency.
 - A negative amount is refused, so there are no refunds.
 - A repeated payment refuses the whole run, even if the two rows are the same. A payment is known by
-  its merchant and its id.
+  its merchant and its id. That holds even if `--month` would leave out one copy or both, since two
+  months' runs could otherwise each charge it.
 - Ids and merchants are compared exactly, as text, byte by byte. So `10` comes before `9` in a tie.
   `Acme` and `acme` are two merchants, and so are names that differ by an invisible mark or in how
   an accent is encoded.
@@ -79,4 +88,5 @@ None.
   which no table of tiers can give.
 - An earlier summary doesn't match if it has a merchant and month twice, or one with no priced rows.
 - `--out` can't be the `--since` folder or be inside it. That exits with 3.
-- If the bill's total can't be printed, a line on standard error says so.
+- If the bill's total or the counts of what was left out can't be printed, a line on standard error
+  says so.
