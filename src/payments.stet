@@ -40,11 +40,17 @@ pub fn Payment.account(self) -> Account {
   // Its month is the one calendar month that the payment cleared in.
   claim every month: YearMonth {
     (result.month == month) == falls_in(@cleared_at.instant, month)
-  } by {
+  }
+
+  Account { merchant: @merchant, month: @month() }
+}
+
+pub fn Payment.month(self) -> YearMonth {
+  claim every month: YearMonth { (result == month) == falls_in(@cleared_at.instant, month) } by {
     date_has_its_month(@cleared_at.instant, month)
   }
 
-  Account { merchant: @merchant, month: time.date(@cleared_at.instant.moment()).year_month() }
+  time.date(@cleared_at.instant.moment()).year_month()
 }
 
 pub fn Payment.is_before(self, other: Payment) -> Bool {

@@ -1,4 +1,5 @@
 // Payments for the tests to share.
+import time { YearMonth }
 import ./clearing { ClearingTime }
 import ./money { Amount }
 import ./payments { Id, Payment }
@@ -9,6 +10,10 @@ import ./tiers { Schedule, Tier }
 pub fn payment(id: Id, merchant: Id, cleared_at: Str, amount: Amount) -> Payment {
   cleared = ClearingTime.read(cleared_at) else panic("a sample's time is valid")
   Payment { id, merchant, cleared_at: cleared, amount }
+}
+
+pub fn month_named(text: Str) -> YearMonth {
+  YearMonth.parse(text) else panic("a sample's month is valid")
 }
 
 // Generated payments come from a small world, so that they often share a month, a time or an id.
