@@ -78,7 +78,7 @@ fn report_error(exit_code: u8, message: Str) -> u8 {
 fn price(options: Options) -> Report {
   schedule = read_schedule(options.tiers)
   files = by_name(options.batches)
-  workers.price_all(schedule, files.keys(), options.worker_count(), name => read(files[name]))
+  workers.price_all(schedule, none, files.keys(), options.worker_count(), name => read(files[name]))
 }
 
 fn bill_if_asked(report: Report, options: Options) -> Bill? {

@@ -1,6 +1,7 @@
 // Which payments a run prices, and how many it leaves out. With no month, it prices all of them.
 import time { YearMonth }
-import ./payments { Payment }
+import ./payments { Account, Payment }
+import ./pricing { Totals }
 
 // Returns the batch's payments that are to be priced, in their order.
 pub fn select(batch: Frozen<List<Payment>>, chosen: YearMonth?) -> Frozen<List<Payment>> {
@@ -15,4 +16,21 @@ pub fn count_left_out(edit counts: Map<YearMonth, Int>, batch: [Payment], chosen
     month = payment.month()
     if month != kept { counts.get_or_insert(month, 0) += 1 }
   }
+}
+
+// Returns the totals of just the accounts that are priced.
+pub fn select_totals(
+  take totals: Map<Account, Totals>,
+  chosen: YearMonth?,
+) -> Map<Account, Totals> {
+  if chosen is some(month) { totals.retain((account, _) => account.month == month) }
+  totals
+}
+
+pub spec fn is_chosen(month: YearMonth, chosen: YearMonth?) -> Bool {
+  chosen is none or chosen == month
+}
+
+pub spec fn chosen_of(all: [Payment], chosen: YearMonth?) -> [Payment] {
+  all.filter(payment => is_chosen(payment.month(), chosen))
 }

@@ -3,12 +3,17 @@
 // The workers make two passes. In the first they read each batch and record it with the bookkeeper.
 // No fee can be known until all of them have, since the last batch may hold the month's first
 // payment. In the second pass they ask for each payment's earlier volume, and work out its fee.
+//
+// If only one month is priced, the first pass still records every payment. That finds a repeat
+// across months, which each month's run would otherwise charge.
 import cores
 import tasks
+import time { YearMonth }
 import server/mailbox
 import ./bookkeeper { Bookkeeper, Ledger }
 import ./inputs { Invalid }
 import ./money { Cents }
+import ./months { chosen_of }
 import ./outputs
 import ./payments { Account, Payment, PaymentKey }
 import ./pricing { Priced, Summary, Totals, is_summary_of }
@@ -21,6 +26,7 @@ pub type WorkerCount = Int where it >= 1
 pub type Report {
   pub readonly batches: List<PricedFile>,
   pub readonly summary: Text,
+  pub readonly left_out: Map<YearMonth, Int>,  // how many payments of each month weren't priced
   totals: ProofOnly<Map<Account, Totals>>,
 }
   // Each merchant's summary is the sum of its rows in the priced files.
@@ -31,6 +37,7 @@ pub type PricedFile {
   pub readonly name: Text,
   pub readonly text: Frozen<Text>,
   pub readonly rows: Frozen<List<Priced>>,
+  pub readonly batch: ProofOnly<List<Payment>>,  // with those that were left out
 }
   claim @text.value == outputs.priced_text(@rows.value)
 
@@ -40,17 +47,22 @@ pub spec fn rows_of(files: [PricedFile]) -> [Priced] { files.flat_map(file => fi
 type Batch { name: Text, payments: Frozen<List<Payment>>, repeats: List<PaymentKey> }
 type Reading = recorded(Batch) | refused(Invalid)
 
-// Prices the batches with these names, whose text comes from `read_batch`.
+// Prices the batches with these names, whose text comes from `read_batch`. If there's a `month`, it
+// prices just the payments that cleared in it.
 pub fn price_all(
   schedule: Schedule,
+  month: YearMonth?,
   names: [Text],
   workers: WorkerCount,
   read_batch: concurrent fn(Str) -> Text fails Invalid,
 ) -> Report {
-  // Each batch has one priced file, whose rows are the payments that were read, in their order.
+  // Each batch has one priced file, whose rows are the chosen payments of those read, in order.
   claim if succeeds { result.batches.map(file => file.name) == names.sorted() }
   claim if succeeds {
-    every file in result.batches { was_read(file.name, payments_in(file.rows.value)) }
+    every file in result.batches {
+      was_read(file.name, file.batch)
+        and payments_in(file.rows.value) == chosen_of(file.batch, month)
+    }
   }
 
   // Each payment is charged once, and is priced against all of the batches. This takes it that the
@@ -64,7 +76,7 @@ pub fn price_all(
 
   with Bookkeeper = mailbox.new() {
     tasks.cancel_when(
-      () => make_both_passes(schedule, names.sorted(), workers, read_batch),
+      () => make_both_passes(schedule, month, names.sorted(), workers, read_batch),
       bookkeeper.serve,
     )
   }
@@ -72,6 +84,7 @@ pub fn price_all(
 
 fn make_both_passes(
   schedule: Schedule,
+  month: YearMonth?,
   names: [Text],
   workers: WorkerCount,
   read_batch: concurrent fn(Str) -> Text fails Invalid,
@@ -84,7 +97,7 @@ fn make_both_passes(
 
   batches = record_batches(names, workers, read_batch)
   refuse_repeats(batches)
-  report = price_batches(schedule, batches, workers)
+  report = price_batches(schedule, month, batches, workers)
 
   spec rows = rows_of(report.batches)
   prove every batch in batches {
@@ -220,18 +233,23 @@ fn refuse_repeats(batches: [Batch]) {
   fail Invalid { reason: "payment {key.id} of {key.merchant} appears more than once, in {places}" }
 }
 
-fn price_batches(schedule: Schedule, batches: [Batch], workers: WorkerCount) -> Report {
+fn price_batches(
+  schedule: Schedule,
+  month: YearMonth?,
+  batches: [Batch],
+  workers: WorkerCount,
+) -> Report {
   // Without this, a repeat would only be stopped by the panic below, which names no payment.
   proved require every batch in batches { batch.repeats.is_empty() }
 
   claim result.batches.size == batches.size
-  claim every at, file in result.batches { is_file_for(batches[at], file) }
+  claim every at, file in result.batches { is_file_for(batches[at], month, file) }
   claim every file in result.batches { was_priced(file.rows.value, schedule) }
   claim bookkeeper.was_closed(schedule, result.totals) and bookkeeper.sent_nothing()
 
-  totals_in_books = bookkeeper.close(schedule)
-  files = tasks.map(batches, max_tasks: workers, batch => price_batch(schedule, batch))
-  prove every at, file in files { is_file_for(batches[at], file) }
+  totals_in_books = months.select_totals(bookkeeper.close(schedule), month)
+  files = tasks.map(batches, max_tasks: workers, batch => price_batch(schedule, month, batch))
+  prove every at, file in files { is_file_for(batches[at], month, file) }
   summary = summarize(files)
   if not summary.agrees_with(totals_in_books) {
     panic("the priced payments don't add up to the bookkeeper's totals")
@@ -240,28 +258,34 @@ fn price_batches(schedule: Schedule, batches: [Batch], workers: WorkerCount) -> 
   Report {
     batches: files,
     summary: outputs.summary_file(summary),
+    left_out: count_left_out(batches, month),
     totals: proof_only(summary.totals),
   }
 }
 
-fn price_batch(schedule: Schedule, batch: Batch) -> PricedFile {
-  claim is_file_for(batch, result)
+fn price_batch(schedule: Schedule, month: YearMonth?, batch: Batch) -> PricedFile {
+  claim is_file_for(batch, month, result)
   claim was_priced(result.rows.value, schedule) and bookkeeper.sent_nothing()
 
-  earlier_volumes = bookkeeper.earlier_volumes(batch.payments)
+  whole_batch: ProofOnly<List<Payment>> = proof_only(batch.payments.value)
+  chosen = months.select(batch.payments, month)
+  earlier_volumes = bookkeeper.earlier_volumes(chosen)
   on_another_core(() => {
-    rows = pricing.price_batch(schedule, batch.payments.value, earlier_volumes)
+    rows = pricing.price_batch(schedule, chosen.value, earlier_volumes)
     PricedFile {
       name: batch.name,
       text: Frozen.of(outputs.priced_file(rows)),
       rows: Frozen.of(rows),
+      batch: whole_batch,
     }
   })
 }
 
-spec fn is_file_for(batch: Batch, file: PricedFile) -> Bool {
+spec fn is_file_for(batch: Batch, month: YearMonth?, file: PricedFile) -> Bool {
   opaque
-  file.name == batch.name and payments_in(file.rows.value) == batch.payments.value
+  file.name == batch.name
+    and file.batch == batch.payments.value
+    and payments_in(file.rows.value) == chosen_of(file.batch, month)
 }
 
 // These rows were priced at the earlier volumes that the bookkeeper gave for them.
@@ -327,6 +351,15 @@ fn summarize(files: [PricedFile]) -> Summary {
   }
 
   summary
+}
+
+fn count_left_out(batches: [Batch], month: YearMonth?) -> Map<YearMonth, Int> {
+  var counts = Map<YearMonth, Int>()
+  for batch in batches {
+    months.count_left_out(edit counts, batch.payments.value, month)
+  }
+
+  counts
 }
 
 // Tasks share one core, so a worker does its heavy work elsewhere, and leaves this core to the

@@ -1,6 +1,6 @@
 import csv
 import sim
-import ./samples { Sample, payment, three_tiers }
+import ./samples { Cleared, Sample, month_named, payment, three_tiers }
 import ./tiers { Tier }
 
 const batch_header = "payment_id,merchant,cleared_at,amount\n"
@@ -9,8 +9,8 @@ const priced_header = "payment_id,merchant,cleared_at,amount,earlier_volume,tier
 type FewWorkers = Int where 1 <= it <= 5
 
 // Prices these files, each of which takes a random time to read.
-fn run(files: Map<Text, Text>, workers: WorkerCount) -> Report {
-  price_all(three_tiers(), files.keys(), workers, name => {
+fn run(files: Map<Text, Text>, workers: WorkerCount, month: YearMonth? = none) -> Report {
+  price_all(three_tiers(), month, files.keys(), workers, name => {
     _ = tasks.sleep(1ms * Sim.below(4))
     files[name]
   })
@@ -24,10 +24,12 @@ fn model_row(sample: Sample, all: [Sample]) -> Text {
     + "{dollars(sample.earlier_cents(all))},{tier},{dollars(fee)}\n"
 }
 
-fn model_summary(all: [Sample]) -> Text {
+const sample_months: [Str] = ["2026-12", "2027-01", "2027-02", "2028-02", "2028-03"]
+
+fn model_summary(all: [Sample], priced_months: [Str]) -> Text {
   var text = "merchant,month,payments,volume,fees\n"
   for merchant in ["acme", "bolt"] {
-    for month in ["2026-12", "2027-01", "2027-02", "2028-02", "2028-03"] {
+    for month in priced_months {
       own = all.filter(sample => sample.merchant.name == merchant and sample.cleared.month == month)
       if own.is_empty() { continue }
       volume = own.sum(sample => Int(sample.cents))
@@ -44,6 +46,19 @@ test "any split, order and number of workers gives the model's answer" (
   arrivals: List<(Sample, Name)>,
   workers: FewWorkers,
 ) {
+  check_against_model(arrivals, workers, none)
+}
+
+// The model still works out each row from all of the payments, as it does with no month.
+test "one month gets the model's rows, and every other payment is counted" (
+  arrivals: List<(Sample, Name)>,
+  workers: FewWorkers,
+  chosen: Cleared,
+) {
+  check_against_model(arrivals, workers, chosen.month)
+}
+
+fn check_against_model(arrivals: [(Sample, Name)], workers: FewWorkers, chosen: Str?) {
   var all = List<Sample>(), batches = Map<Text, List<Sample>>()
   for (sample, name) in arrivals {
     if all.any(other => other.repeats(sample)) { continue }  // Repeats have their own test.
@@ -53,15 +68,24 @@ test "any split, order and number of workers gives the model's answer" (
 
   var files = Map<Text, Text>()
   for name, batch in batches { files[name] = batch_header + batch.map(input_row).join("") }
-  report = run(files, workers)
+  report = run(files, workers, chosen.map(text => month_named(text)))
+  priced_months = sample_months.filter(month => chosen is none or chosen == month)
 
   expect report.batches.map(file => file.name) == files.keys().sorted()
   for file in report.batches {
-    expect file.text.value
-      == priced_header + batches[file.name].map(sample => model_row(sample, all)).join("")
+    priced = batches[file.name].filter(sample => priced_months.has(sample.cleared.month))
+    expect file.text.value == priced_header + priced.map(sample => model_row(sample, all)).join("")
   }
 
-  expect report.summary == model_summary(all)
+  expect report.summary == model_summary(all, priced_months)
+
+  var left_out = Map<YearMonth, Int>()
+  for sample in all {
+    month = sample.cleared.month
+    if not priced_months.has(month) { left_out.increment(month_named(month)) }
+  }
+
+  expect report.left_out == left_out
 }
 
 type Name = a | b | c | d
@@ -138,6 +162,17 @@ test "a payment that's twice in one batch is refused" {
   }
 }
 
+test "a repeat is refused, even if one copy or both would be left out" {
+  files = Map.of_pairs([
+    (Text("a"), batch_of(["7"])),
+    (Text("b"), batch_header + "7,acme,2027-02-05T10:00:00Z,1\n"),
+  ])
+
+  expect run(files, 2, month_named(each("2027-01", "2027-02", "2027-03"))) fails Invalid {
+    reason: "payment 7 of acme appears more than once, in a, b",
+  }
+}
+
 test "of two bad batches, the first by name is reported" {
   files = Map.of_pairs([
     (Text("c"), Text("")),
@@ -155,7 +190,7 @@ test "each worker reads one batch at a time, beside the others" {
   schedule = Schedule([Tier { from_volume: 0, percent: 3, fixed_fee: 0 }])
   (workers, seconds) = each((1, 4), (2, 2), (4, 1))
   started = Clock.monotonic()
-  _ = price_all(schedule, ["a", "b", "c", "d"], workers, name => {
+  _ = price_all(schedule, none, ["a", "b", "c", "d"], workers, name => {
     _ = tasks.sleep(1s)
     batch_of([name])
   })
@@ -164,12 +199,15 @@ test "each worker reads one batch at a time, beside the others" {
 }
 
 // Prices these payments as one batch, whatever the bookkeeper was told. Returns false on a panic.
-fn passes_check(recorded: List<Payment>, priced: List<Payment>) -> Bool {
+fn passes_check(recorded: List<Payment>, priced: List<Payment>, month: YearMonth? = none) -> Bool {
   batch = Batch { name: "a", payments: Frozen.of(priced), repeats: [] }
   with Bookkeeper = mailbox.new() {
     tasks.cancel_when(() => {
       expect bookkeeper.record(Frozen.of(recorded)).is_empty()
-      _ = tasks.isolated(() => price_batches(three_tiers(), [batch], 1)) catch _ { return false }
+      _ = tasks.isolated(() => price_batches(three_tiers(), month, [batch], 1)) catch _ {
+        return false
+      }
+
       true
     }, bookkeeper.serve)
   }
@@ -194,4 +232,12 @@ test "a run stops if its priced payments don't add up to the books" {
 
   // Only the volume shows an extra cent, whose fee rounds away.
   expect not passes_check(recorded, [large, Payment { ..small, amount: 5.01 }, zero])
+}
+
+test "one month's run is checked against that month's books" {
+  sim.allow_panics(1)
+  january = payment("1", "acme", "2027-01-05T10:00:00Z", 20)
+  february = payment("2", "acme", "2027-02-05T10:00:00Z", 5)
+  expect passes_check([january, february], [february, january], month_named("2027-01"))
+  expect not passes_check([january, february], [february], month_named("2027-01"))
 }
