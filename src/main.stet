@@ -1,4 +1,5 @@
-// tier-pricer --tiers FILE --out FOLDER [--workers N] [--since FOLDER [--allow-removed]] BATCH...
+// tier-pricer --tiers FILE --out FOLDER [--workers N] [--month YYYY-MM]
+//   [--since FOLDER [--allow-removed]] BATCH...
 //
 // This module has the command line and the files. workers.stet does the pricing, earlier.stet reads
 // an earlier run, and billing.stet compares the two.
@@ -7,6 +8,7 @@ import cores
 import file_trees
 import io
 import system
+import time { YearMonth }
 import ./billing { Bill, is_bill_for }
 import ./earlier
 import ./inputs { Invalid }
@@ -20,6 +22,7 @@ data Options {
   tiers: cli.File,        // the table of tiers
   out: cli.File,          // a new or empty folder for the priced files and the summary
   workers: WorkerCount?,  // how many batches to work on at once, by default one for each core
+  month: YearMonth?,      // price only the payments that cleared in this month, in UTC
   since: cli.File?,       // an earlier run's output, to say what to bill since then
   allow_removed: Bool,    // credit the earlier run's payments that this one doesn't have
   batches: BatchFiles,    // the clearing files, in any order
@@ -30,7 +33,11 @@ fn Options.worker_count(self) -> WorkerCount { @workers else cores.count() }
 type BatchFiles = List<cli.File> where it.size > 0
 
 Options is cli.Cli {
-  tiers as "--tiers FILE", out as "--out FOLDER", since as "--since FOLDER", batches as "BATCH"
+  tiers as "--tiers FILE",
+  out as "--out FOLDER",
+  month as "--month YYYY-MM",
+  since as "--since FOLDER",
+  batches as "BATCH"
 }
 
 // Files are only written as part of a whole folder, and only from a finished run's report.
@@ -51,7 +58,8 @@ claim before save(report, bill, _) {
   last bill_if_asked(priced, _) returned due and identical(priced, report) and identical(due, bill)
 }
 
-// The total is only printed once its bill is saved.
+// The counts and the total are only printed once the run is saved.
+claim before print_left_out(_) { save returned _ }
 claim before print_total(_) { save returned _ }
 
 fn main() -> u8 {
@@ -65,6 +73,7 @@ fn main() -> u8 {
   bill = bill_if_asked(report, options) catch e { return report_error(1, e.reason) }
   refuse_out_in_earlier_run(options) catch e { return cannot_save(e.reason) }
   save(report, bill, options.out) catch e { return cannot_save("{e.operator_message()}") }
+  print_left_out(report)
   if bill is some(saved) { print_total(saved) }
   0
 }
@@ -78,7 +87,13 @@ fn report_error(exit_code: u8, message: Str) -> u8 {
 fn price(options: Options) -> Report {
   schedule = read_schedule(options.tiers)
   files = by_name(options.batches)
-  workers.price_all(schedule, none, files.keys(), options.worker_count(), name => read(files[name]))
+  workers.price_all(
+    schedule,
+    options.month,
+    files.keys(),
+    options.worker_count(),
+    name => read(files[name]),
+  )
 }
 
 fn bill_if_asked(report: Report, options: Options) -> Bill? {
@@ -194,6 +209,16 @@ fn save(report: Report, bill: Bill?, out: cli.File) {
       tree.add_file("bill.csv", add => add(outputs.bill_file(due.lines)))
     }
   })
+}
+
+// The run is saved by now, so a failure here doesn't change the exit code.
+fn print_left_out(report: Report) {
+  if report.left_out.is_empty() { return }
+  io.write_stdout(outputs.left_out_lines(report.left_out)) catch e {
+    io.print_error(
+      "tier-pricer: the run was saved, but what it left out wasn't printed: {e.unquoted()}"
+    )
+  }
 }
 
 // The bill is saved by now, so a failure here mustn't make a script think that it wasn't.

@@ -447,3 +447,149 @@ test "whatever fails, the bill is saved with the rest of the output or not at al
     () => check_all_or_nothing("--tiers tiers.csv --since night1 --out out in/mon.csv in/tue.csv")
   )
 }
+
+const batch_header = "payment_id,merchant,cleared_at,amount\n"
+const priced_header = "payment_id,merchant,cleared_at,amount,earlier_volume,tier,fee\n"
+const summary_header = "merchant,month,payments,volume,fees\n"
+
+const january = batch_header + """
+  j1,acme,2027-01-30T10:00:00Z,900.00
+  j2,acme,2027-01-31T20:00:00Z,200.00
+  j3,acme,2027-01-31T22:00:00Z,100.00
+
+  """
+
+// In UTC, j4 cleared in January, f2 in February and d1 in December.
+const first_of_february = batch_header + """
+  f1,acme,2027-02-01T09:00:00Z,1000.00
+  j4,acme,2027-02-01T00:30:00+01:00,40.00
+  f2,bolt,2027-01-31T23:30:00-01:00,50.00
+  j0,acme,2027-01-29T08:00:00Z,100.00
+  d1,bolt,2026-12-31T23:59:60Z,10.00
+
+  """
+
+fn at_the_turn_of_the_month(scene: fn()) {
+  with_tool(() => {
+    write_file("jan.csv", january)
+    write_file("feb1.csv", first_of_february)
+    write_file("feb2.csv", batch_header + "f3,acme,2027-02-02T09:00:00Z,200.00\n")
+    scene()
+  })
+}
+
+fn price_month(month: Str, arguments: Str) -> CommandResult {
+  run_command("--tiers tiers.csv --month {month} {arguments}")
+}
+
+fn printed(lines: [Str]) -> CommandResult { CommandResult { stdout: lines.join("\n") + "\n" } }
+
+test "--month prices one month, and says what it left out" with scenarios {
+  at_the_turn_of_the_month(() => {
+    expect price_month("2027-02", "--out out jan.csv feb1.csv")
+      == printed(["left out 1 from 2026-12", "left out 5 from 2027-01"])
+    expect read_file("out/priced/jan.csv") == priced_header
+    expect read_file("out/priced/feb1.csv") == priced_header + """
+      f1,acme,2027-02-01T09:00:00Z,1000.00,0.00,1,29.30
+      f2,bolt,2027-02-01T00:30:00Z,50.00,0.00,1,1.75
+
+      """
+    expect read_file("out/summary.csv")
+      == summary_header + "acme,2027-02,1,1000.00,29.30\nbolt,2027-02,1,50.00,1.75\n"
+  })
+}
+
+test "a month with no payments saves just headers" with scenarios {
+  at_the_turn_of_the_month(() => {
+    expect price_month(each("2028-02", "0000-01", "9999-12"), "--out out feb2.csv feb1.csv jan.csv")
+      == printed(["left out 1 from 2026-12", "left out 5 from 2027-01", "left out 3 from 2027-02"])
+    expect read_file("out/summary.csv") == summary_header
+    for name in ["jan.csv", "feb1.csv", "feb2.csv"] {
+      expect read_file("out/priced/{name}") == priced_header
+    }
+  })
+}
+
+test "late payments are billed against their own month's last run" with scenarios {
+  at_the_turn_of_the_month(() => {
+    expect price_month("2027-01", "--out january1 jan.csv") == CommandResult {}
+    expect price_month("2027-01", "--since january1 --out january2 feb1.csv jan.csv") == printed([
+      "left out 1 from 2026-12",
+      "left out 2 from 2027-02",
+      "added 4.50, corrections -0.80, to bill 3.70",
+    ])
+    expect read_file("january2/priced/feb1.csv") == priced_header + """
+      j4,acme,2027-01-31T23:30:00Z,40.00,1300.00,2,1.30
+      j0,acme,2027-01-29T08:00:00Z,100.00,0.00,1,3.20
+
+      """
+    expect read_file("january2/bill.csv") == bill_header + "acme,2027-01,35.30,2,4.50,-0.80,3.70\n"
+  })
+}
+
+test "a month's nightly bills need only the batches that have its payments" with scenarios {
+  at_the_turn_of_the_month(() => {
+    expect price_month("2027-02", "--out february1 jan.csv feb1.csv").exit_code == 0
+    expect price_month("2027-02", "--since february1 --out february2 feb1.csv feb2.csv")
+      == printed([
+        "left out 1 from 2026-12",
+        "left out 2 from 2027-01",
+        "added 5.30, corrections 0.00, to bill 5.30",
+      ])
+    expect price_month("2027-02", "--since february2 --out february3 feb1.csv") == failure(
+      1,
+      "this run is missing 1 earlier payment, starting with f3 of acme in "
+        + "february2/priced/feb2.csv (to credit what's missing, give --allow-removed)",
+    )
+  })
+}
+
+test "a payment that's resent into another month is only credited with --allow-removed"
+    with scenarios {
+  at_the_turn_of_the_month(() => {
+    expect price_month("2027-01", "--out january1 jan.csv") == CommandResult {}
+    write_file("jan.csv", january.replace("2027-01-31T22", "2027-02-01T22"))
+    expect price_month("2027-01", "--since january1 --out out jan.csv") == failure(
+      1,
+      "this run is missing 1 earlier payment, starting with j3 of acme in january1/priced/jan.csv "
+        + "(to credit what's missing, give --allow-removed)",
+    )
+    expect price_month("2027-01", "--since january1 --allow-removed --out out jan.csv")
+      == printed(["left out 1 from 2027-02", "added 0.00, corrections -2.80, to bill -2.80"])
+    expect read_file("out/corrections.csv")
+      == corrections_header + "acme,2027-01,j3,removed,2,,2.80,0.00,-2.80\n"
+  })
+}
+
+test "a fault in another month still refuses the run, and no count is printed" with scenarios {
+  at_the_turn_of_the_month(() => {
+    write_file(
+      "bad.csv",
+      batch_header + "f4,acme,2027-02-03T09:00:00Z,20.00\nj5,acme,2027-01-31T09:00:00Z,-20.00\n",
+    )
+    write_file("cut.csv", january.trim_end())
+    write_file("resent.csv", january)
+    expect price_month("2027-02", "--out out feb1.csv bad.csv")
+      == failure(1, "bad.csv: amount: must be at least 0, on line 3")
+    expect price_month("2027-02", "--out out feb1.csv cut.csv") == cut_off("cut.csv")
+    expect price_month("2027-02", "--out out feb1.csv jan.csv resent.csv")
+      == failure(1, "payment j1 of acme appears more than once, in jan.csv, resent.csv")
+    expect read_file("out/summary.csv") is none
+    expect price_month("2027-02", "--out in feb1.csv")
+      == failure(3, "can't save the output: in: it already exists")
+  })
+}
+
+const wrong_months: [Str] = [
+  "2027-13", "2027-00", "2027-1", "27-01", "202701", "2027/01", "2027-01-01", "02027-01", "+027-01",
+  "-027-01", "2027-+1", "2027- 1", " 2027-01", "2027-01 ", "2027-01\n", "２０２７-01", "",
+]
+
+test "a month that isn't YYYY-MM is a wrong command line" with scenarios {
+  with_tool(() => {
+    for month in wrong_months {
+      expect price_month(shlex.quote(month), "--out out in/mon.csv")
+        == failure(2, "--month must be a year and month, such as 2026-01 (see --help)")
+    }
+  })
+}

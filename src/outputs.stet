@@ -1,5 +1,6 @@
-// Writes a priced batch, the summary, the corrections and the bill as CSV.
+// Writes a priced batch, the summary, the corrections and the bill as CSV, and the lines to print.
 import csv
+import time { YearMonth }
 import ./billing { Line }
 import ./corrections { Correction }
 import ./money
@@ -244,6 +245,11 @@ spec fn bill_line(account: Account, line: Line) -> [u8] {
     + next_cell(money.written(line.corrections))
     + next_cell(money.written(line.added_fees + line.corrections))
     + "\n"
+}
+
+// A line for each month that had payments left out, oldest first.
+pub fn left_out_lines(counts: Map<YearMonth, Int>) -> Text {
+  counts.keys().sorted().map(month => "left out {counts[month]} from {month}\n").join("")
 }
 
 // The one line that's printed for a bill.

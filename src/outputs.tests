@@ -1,6 +1,6 @@
 import ./billing { Bill }
 import ./payments { Payment }
-import ./samples { payment, run_of }
+import ./samples { month_named, payment, run_of }
 import ./runs { Run }
 
 fn at_base_tier(payment: Payment, fee: u16) -> Priced {
@@ -75,4 +75,15 @@ test "an empty bill still has its headers" {
   expect bill_file(bill.lines)
     == "merchant,month,fees_before,added_payments,added_fees,corrections,to_bill\n"
   expect bill_total(bill.total()) == "added 0.00, corrections 0.00, to bill 0.00\n"
+}
+
+test "what's left out is listed oldest first, in plain digits" {
+  counts: Map<YearMonth, Int> = Map.of_pairs([
+    (month_named("2027-01"), 1292),
+    (month_named("0999-10"), 1_000_000),
+    (month_named("2026-12"), 1),
+  ])
+
+  expect left_out_lines(counts)
+    == "left out 1000000 from 0999-10\nleft out 1 from 2026-12\nleft out 1292 from 2027-01\n"
 }
