@@ -3,7 +3,8 @@
 ## Open questions about the spec
 - Should `--month` also leave out the other months of the `--since` run? It doesn't, since rules 10
   and 11 cover every earlier payment. So those payments are missing from this run, which is refused,
-  and `--allow-removed` credits them in full. README.md says how to split such a run by month.
+  and `--allow-removed` credits them in full. The refusal warns of that, and README.md says how to
+  split such a run by month.
 - Should a payment that's been resent with a time in another month count as `moved` under `--month`?
   It counts as missing, and with `--allow-removed` as `removed`, since this run doesn't charge it in
   its new month. That month's own run adds it.

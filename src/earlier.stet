@@ -1,6 +1,7 @@
 // Reads the folder that an earlier run saved, and refuses it if it's damaged.
 import io
 import tasks
+import time { YearMonth }
 import ./inputs { Invalid }
 import ./payments { Account, PaymentKey }
 import ./pricing { Priced, Summary, Totals, is_summary_of }
@@ -117,7 +118,7 @@ fn places_of(key: PaymentKey, files: [SavedFile]) -> Text {
 }
 
 // A batch that was forgotten mustn't become a credit.
-pub fn EarlierRun.refuse_missing(self, current: Run) {
+pub fn EarlierRun.refuse_missing(self, current: Run, month: YearMonth?) {
   claim succeeds == current.has_all_of(@run)
 
   missing = @run.rows.filter_map((key, _) => if current.rows.has(key) { none } else { key })
@@ -126,6 +127,13 @@ pub fn EarlierRun.refuse_missing(self, current: Run) {
   fail Invalid {
     reason: "this run is missing {missing.size} earlier {noun}, "
       + "starting with {first.id} of {first.merchant} in {places_of(first, @files)} "
-      + "(to credit what's missing, give --allow-removed)",
+      + "(to credit what's missing, give --allow-removed){@other_months_warning(month)}",
   }
+}
+
+// The other months are missing because of --month, so --allow-removed is seldom what's wanted.
+fn EarlierRun.other_months_warning(self, chosen: YearMonth?) -> Text {
+  month = chosen else return ""
+  if @run.rows.all((_, row) => row.payment.month() == month) { return "" }
+  "; the earlier run has months other than {month}, and --allow-removed would credit all their fees"
 }

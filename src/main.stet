@@ -114,7 +114,7 @@ fn bill_if_asked(report: Report, options: Options) -> Bill? {
   folder = try options.since
   before = earlier.read(folder.path(), options.worker_count())
   current = run_of(report)
-  if not options.allow_removed { before.refuse_missing(current) }
+  if not options.allow_removed { before.refuse_missing(current, options.month) }
   Bill(before.run, current)
 }
 
