@@ -3,12 +3,13 @@
 
 The same payments are split into batches in different ways and priced with different numbers of
 workers. Each run has to match, byte for byte, an answer that's worked out here from the spec.
+With --month, it has to match that month's part of the same answer.
 """
 import os
 import random
 import subprocess
 import time
-from collections import defaultdict, namedtuple
+from collections import Counter, defaultdict, namedtuple
 from datetime import datetime, timedelta
 from decimal import ROUND_HALF_UP, Decimal
 from pathlib import Path
@@ -51,6 +52,10 @@ def as_counted(payment):
     return payment
 
 
+def month_of(payment):
+    return as_counted(payment).cleared_at[:7]
+
+
 def price(payments):
     """Returns each payment's priced row by its id, and the summary's rows."""
     rows = {}
@@ -72,8 +77,11 @@ def csv_text(header, rows):
     return "".join(f"{row}\n" for row in [header, *rows])
 
 
-def check_run(payments, rows, summary, batch_count, workers):
-    folder = Path(f"{batch_count}-batches-{workers}-workers")
+def check_run(payments, rows, summary, batch_count, workers, month):
+    def is_priced(row_month):
+        return month is None or row_month == month
+
+    folder = Path(f"{batch_count}-batches-{workers}-workers-{month or 'all'}")
     folder.mkdir()
     batches = {f"{number}.csv": payments[number::batch_count] for number in range(batch_count)}
     for name, batch in batches.items():
@@ -81,18 +89,24 @@ def check_run(payments, rows, summary, batch_count, workers):
 
     out = folder / "out"
     command = [os.environ["PROGRAM"], "--tiers", "tiers.csv", "--out", out, f"--workers={workers}"]
+    command += ["--month", month] if month else []
+    command += [folder / name for name in batches]
     started = time.monotonic()
-    subprocess.run(command + [folder / name for name in batches], check=True)
+    printed = subprocess.run(command, check=True, stdout=subprocess.PIPE, text=True).stdout
     print(f"{folder}: {time.monotonic() - started:.2f} s")
+
+    counts = Counter(map(month_of, payments))
+    left_out = [f"left out {counts[m]} from {m}\n" for m in sorted(counts) if not is_priced(m)]
+    assert printed == "".join(left_out), f"{out}: it printed {printed}"
 
     assert sorted(os.listdir(out / "priced")) == sorted(batches)
     for name, batch in batches.items():
-        expected = csv_text(
-            f"{BATCH_HEADER},earlier_volume,tier,fee", (rows[payment.id] for payment in batch)
-        )
+        priced = [rows[payment.id] for payment in batch if is_priced(month_of(payment))]
+        expected = csv_text(f"{BATCH_HEADER},earlier_volume,tier,fee", priced)
         assert (out / "priced" / name).read_text() == expected, f"{out}: {name} is wrong"
 
-    expected = csv_text("merchant,month,payments,volume,fees", summary)
+    lines = [line for line in summary if is_priced(line.split(",")[1])]
+    expected = csv_text("merchant,month,payments,volume,fees", lines)
     assert (out / "summary.csv").read_text() == expected, f"{out}: the summary is wrong"
 
 
@@ -103,7 +117,10 @@ def main():
     rows, summary = price(payments)
     for batch_count, workers in [(1, 1), (60, 1), (60, 4), (500, 500)]:
         rng.shuffle(payments)
-        check_run(payments, rows, summary, batch_count, workers)
+        check_run(payments, rows, summary, batch_count, workers, None)
+
+    for month, batch_count, workers in [("2027-12", 1, 1), ("2028-02", 60, 4)]:
+        check_run(payments, rows, summary, batch_count, workers, month)
 
 
 main()

@@ -1,5 +1,5 @@
 #!/usr/bin/env python3
-"""Runs the built program, $PROGRAM, with --since where it takes a real disk or a real pipe."""
+"""Runs the built program, $PROGRAM, with --since or --month where it takes a real disk or pipe."""
 import os
 import subprocess
 from pathlib import Path
@@ -27,7 +27,7 @@ def check_odd_names_are_read_back():
     assert snapshot("night1") == before
 
 
-def check_a_lost_total_keeps_the_exit_code():
+def check_lost_lines_keep_the_exit_code():
     reader, closed_pipe = os.pipe()
     os.close(reader)
     with open("/dev/full", "wb") as full_disk:
@@ -38,6 +38,13 @@ def check_a_lost_total_keeps_the_exit_code():
 
             result = run(f"{out}-both", "--since", "night1", stdout=stream, stderr=stream)
             assert result.returncode == 0, result
+
+            result = run(f"{out}-month", "--month", "2027-02", stdout=stream)
+            assert result.returncode == 0 and b"left out wasn't printed" in result.stderr, result
+
+            options = ["--month", "2027-02", "--since", f"{out}-month"]
+            result = run(f"{out}-all", *options, stdout=stream, stderr=stream)
+            assert result.returncode == 0 and Path(f"{out}-all/bill.csv").exists(), result
 
 
 def check_links():
@@ -64,7 +71,7 @@ def main():
 
     assert run("night1").returncode == 0
     check_odd_names_are_read_back()
-    check_a_lost_total_keeps_the_exit_code()
+    check_lost_lines_keep_the_exit_code()
     check_links()
 
 
