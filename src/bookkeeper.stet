@@ -1,9 +1,11 @@
 // The one task that owns the books, and the calls that workers make to it.
 //
 // Each call covers a whole batch, so a worker waits for the bookkeeper twice for each file.
+import time { YearMonth }
 import server/mailbox
 import ./books { ClosedBooks, OpenBooks, firsts_in, repeats_in }
 import ./money { Cents }
+import ./months { are_chosen_totals }
 import ./payments { Account, Payment, PaymentKey, earlier_volume, has_no_repeats }
 import ./pricing { Totals, are_totals_due }
 import ./tiers { Schedule }
@@ -182,12 +184,17 @@ pub spec fn was_recorded(batch: [Payment], repeats: [PaymentKey]) -> Bool {
   }
 }
 
-pub spec fn was_closed(schedule: Schedule, totals: Map<Account, Totals>) -> Bool {
+// These are the totals that closing gave for the chosen month.
+pub spec fn was_closed(
+  schedule: Schedule,
+  month: YearMonth?,
+  totals: Map<Account, Totals>,
+) -> Bool {
   any call(request) returned reply {
     request is :close(sent)
       and identical(sent, schedule)
       and reply is :closed(found)
-      and every account: Account { found.get(account) == totals.get(account) }
+      and are_chosen_totals(totals, found, month)
   }
 }
 

@@ -5,6 +5,8 @@ import ./pricing { Totals }
 
 // Returns the batch's payments that are to be priced, in their order.
 pub fn select(batch: Frozen<List<Payment>>, chosen: YearMonth?) -> Frozen<List<Payment>> {
+  claim result.value == chosen_of(batch.value, chosen)
+
   month = chosen else return batch
   Frozen.of(batch.value.filter(payment => payment.month() == month))
 }
@@ -23,6 +25,8 @@ pub fn select_totals(
   take totals: Map<Account, Totals>,
   chosen: YearMonth?,
 ) -> Map<Account, Totals> {
+  claim are_chosen_totals(result, old totals, chosen)
+
   if chosen is some(month) { totals.retain((account, _) => account.month == month) }
   totals
 }
@@ -33,4 +37,14 @@ pub spec fn is_chosen(month: YearMonth, chosen: YearMonth?) -> Bool {
 
 pub spec fn chosen_of(all: [Payment], chosen: YearMonth?) -> [Payment] {
   all.filter(payment => is_chosen(payment.month(), chosen))
+}
+
+pub spec fn are_chosen_totals(
+  kept: Map<Account, Totals>,
+  all: Map<Account, Totals>,
+  chosen: YearMonth?,
+) -> Bool {
+  every account: Account {
+    kept.get(account) == if is_chosen(account.month, chosen) { all.get(account) } else { none }
+  }
 }

@@ -1,6 +1,8 @@
 // The spec's rules for a run as a whole. These are about its rows, whichever files they're in.
+import time { YearMonth }
+import ./months { are_chosen_totals, chosen_of, is_chosen }
 import ./payments { Account, Payment, counts_toward, earlier_volume, has_no_repeats }
-import ./pricing { Priced, Totals, are_totals_due, fee_due, is_summary_of }
+import ./pricing { Priced, Totals, are_own_totals, are_totals_due, fee_due, is_summary_of }
 import ./tiers { Schedule, tier_after }
 
 // No payment is charged twice, and each is priced against all of the others.
@@ -72,9 +74,97 @@ pub proof fn a_tier_is_kept_all_month(
   }
 }
 
+// Leaving out the other months changes no earlier volume, and so no tier or fee.
+pub proof fn other_months_are_ignored(all: [Payment], month: YearMonth?, payment: Payment) {
+  require is_chosen(payment.month(), month)
+
+  claim earlier_volume(chosen_of(all, month), payment) == earlier_volume(all, payment)
+
+  prove every other in all {
+    if counts_toward(other, payment) { other.month() == payment.month() }
+  }
+}
+
+// So the chosen month's part of the books can stand for the books.
+pub proof fn rows_match_chosen_books(
+  rows: [Priced],
+  totals: Map<Account, Totals>,
+  schedule: Schedule,
+  month: YearMonth?,
+  read: [Payment],
+  books: [Payment],
+) {
+  require has_no_repeats(books)
+  require every payment in books { read.has(payment) }
+  require payments_in(rows) == chosen_of(read, month)
+  require every row in rows { is_priced_against(row, schedule, books) }
+  require is_summary_of(totals, rows) and any all: Map<Account, Totals> {
+    are_totals_due(all, schedule, books) and are_chosen_totals(totals, all, month)
+  }
+
+  claim is_right_answer(rows, schedule)
+
+  chosen = chosen_of(books, month)
+  prove every row in rows { is_priced_against(row, schedule, chosen) } by {
+    prove chosen_of(read, month).has(row.payment)
+    other_months_are_ignored(books, month, row.payment)
+  }
+
+  prove every account: Account {
+    are_own_totals(totals.get(account) else Totals {}, account, schedule, chosen)
+  } by {
+    own_totals_stay(totals.get(account) else Totals {}, account, schedule, month, books)
+  }
+
+  prove are_totals_due(totals, schedule, chosen)
+  rows_match_books(rows, totals, schedule, chosen)
+}
+
+proof fn own_totals_stay(
+  totals: Totals,
+  account: Account,
+  schedule: Schedule,
+  month: YearMonth?,
+  books: [Payment],
+) {
+  require if is_chosen(account.month, month) {
+    are_own_totals(totals, account, schedule, books)
+  } else {
+    totals == Totals {}
+  }
+
+  claim are_own_totals(totals, account, schedule, chosen_of(books, month))
+
+  chosen = chosen_of(books, month)
+  own = chosen.filter(payment => payment.account() == account)
+  own_payments_stay(account, month, books)
+  prove every payment in own {
+    fee_due(schedule, chosen, payment) == fee_due(schedule, books, payment)
+  } by {
+    other_months_are_ignored(books, month, payment)
+  }
+
+  sum_same(
+    own,
+    payment => fee_due(schedule, chosen, payment),
+    payment => fee_due(schedule, books, payment),
+  )
+}
+
+proof fn own_payments_stay(account: Account, month: YearMonth?, books: [Payment]) {
+  claim chosen_of(books, month).filter(payment => payment.account() == account)
+    == if is_chosen(account.month, month) {
+      books.filter(payment => payment.account() == account)
+    } else {
+      []
+    }
+
+  if books.size > 0 { own_payments_stay(account, month, books[..books.size - 1]) }
+}
+
 // Rows that were priced against the books are right, if they have every payment in the books. The
 // summary's counts show that they have no other, and none twice.
-pub proof fn rows_match_books(
+proof fn rows_match_books(
   rows: [Priced],
   totals: Map<Account, Totals>,
   schedule: Schedule,

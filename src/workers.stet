@@ -43,6 +43,9 @@ pub type PricedFile {
 
 pub spec fn rows_of(files: [PricedFile]) -> [Priced] { files.flat_map(file => file.rows.value) }
 
+// Every payment in the batches, whether or not it was priced.
+pub spec fn payments_of(files: [PricedFile]) -> [Payment] { files.flat_map(file => file.batch) }
+
 // `repeats` has the payments that the bookkeeper had already seen.
 type Batch { name: Text, payments: Frozen<List<Payment>>, repeats: List<PaymentKey> }
 type Reading = recorded(Batch) | refused(Invalid)
@@ -100,9 +103,8 @@ fn make_both_passes(
   report = price_batches(schedule, month, batches, workers)
 
   spec rows = rows_of(report.batches)
-  prove every batch in batches {
-    every payment in batch.payments.value { payments_in(rows).has(payment) }
-  }
+  spec all = payments_of(report.batches)
+  proof files_have_the_chosen_payments(batches, month, report.batches)
 
   prove every ledger: Ledger {
     if ledger.took_the_calls() { is_right_answer(rows, schedule) }
@@ -117,7 +119,7 @@ fn make_both_passes(
     }
 
     all_rows_are_priced(report.batches, schedule, ledger.payments())
-    rules.rows_match_books(rows, report.totals, schedule, ledger.payments())
+    rules.rows_match_chosen_books(rows, report.totals, schedule, month, all, ledger.payments())
   }
 
   report
@@ -245,7 +247,7 @@ fn price_batches(
   claim result.batches.size == batches.size
   claim every at, file in result.batches { is_file_for(batches[at], month, file) }
   claim every file in result.batches { was_priced(file.rows.value, schedule) }
-  claim bookkeeper.was_closed(schedule, result.totals) and bookkeeper.sent_nothing()
+  claim bookkeeper.was_closed(schedule, month, result.totals) and bookkeeper.sent_nothing()
 
   totals_in_books = months.select_totals(bookkeeper.close(schedule), month)
   files = tasks.map(batches, max_tasks: workers, batch => price_batch(schedule, month, batch))
@@ -286,6 +288,18 @@ spec fn is_file_for(batch: Batch, month: YearMonth?, file: PricedFile) -> Bool {
   file.name == batch.name
     and file.batch == batch.payments.value
     and payments_in(file.rows.value) == chosen_of(file.batch, month)
+}
+
+proof fn files_have_the_chosen_payments(batches: [Batch], month: YearMonth?, files: [PricedFile]) {
+  require files.size == batches.size
+  require every at, file in files { is_file_for(batches[at], month, file) }
+
+  claim payments_of(files) == batches.flat_map(batch => batch.payments.value)
+  claim payments_in(rows_of(files)) == chosen_of(payments_of(files), month)
+
+  if files.size > 0 {
+    files_have_the_chosen_payments(batches[..files.size - 1], month, files[..files.size - 1])
+  }
 }
 
 // These rows were priced at the earlier volumes that the bookkeeper gave for them.
