@@ -249,7 +249,15 @@ spec fn bill_line(account: Account, line: Line) -> [u8] {
 
 // A line for each month that had payments left out, oldest first.
 pub fn left_out_lines(counts: Map<YearMonth, Int>) -> Text {
-  counts.keys().sorted().map(month => "left out {counts[month]} from {month}\n").join("")
+  claim result == counts.keys().sorted().flat_map(month => left_out_line(month, counts))
+
+  var text = ""
+  for month in counts.keys().sorted() { text.add("left out {counts[month]} from {month}\n") }
+  text
+}
+
+spec fn left_out_line(month: YearMonth, counts: Map<YearMonth, Int>) -> [u8] {
+  "left out " + signed_decimal(counts.get(month) else 0) + " from " + "{month}".bytes + "\n"
 }
 
 // The one line that's printed for a bill.

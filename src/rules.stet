@@ -13,6 +13,14 @@ pub spec fn is_right_answer(rows: [Priced], schedule: Schedule) -> Bool {
 
 pub spec fn payments_in(rows: [Priced]) -> [Payment] { rows.map(row => row.payment) }
 
+pub spec fn has_one_month_each(all: [Payment]) -> Bool {
+  every one in all {
+    every other in all {
+      if one.key() == other.key() { one.month() == other.month() }
+    }
+  }
+}
+
 pub spec fn is_priced_against(row: Priced, schedule: Schedule, all: [Payment]) -> Bool {
   row.earlier_volume == earlier_volume(all, row.payment)
     and row.tier == tier_after(schedule, earlier_volume(all, row.payment))
@@ -74,8 +82,30 @@ pub proof fn a_tier_is_kept_all_month(
   }
 }
 
+// A payment has the same row in its month's run as in a run of the same payments with no month.
+pub proof fn a_month_is_priced_as_in_a_full_run(
+  rows: [Priced],
+  full_rows: [Priced],
+  schedule: Schedule,
+  month: YearMonth?,
+) {
+  require is_right_answer(rows, schedule) and is_right_answer(full_rows, schedule)
+  require payments_in(rows) == chosen_of(payments_in(full_rows), month)
+
+  claim every row in rows {
+    every full in full_rows {
+      if full.payment == row.payment { full == row }
+    }
+  }
+
+  prove every row in rows { is_priced_against(row, schedule, payments_in(full_rows)) } by {
+    prove chosen_of(payments_in(full_rows), month).has(row.payment)
+    other_months_are_ignored(payments_in(full_rows), month, row.payment)
+  }
+}
+
 // Leaving out the other months changes no earlier volume, and so no tier or fee.
-pub proof fn other_months_are_ignored(all: [Payment], month: YearMonth?, payment: Payment) {
+proof fn other_months_are_ignored(all: [Payment], month: YearMonth?, payment: Payment) {
   require is_chosen(payment.month(), month)
 
   claim earlier_volume(chosen_of(all, month), payment) == earlier_volume(all, payment)

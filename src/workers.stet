@@ -13,11 +13,11 @@ import server/mailbox
 import ./bookkeeper { Bookkeeper, Ledger }
 import ./inputs { Invalid }
 import ./money { Cents }
-import ./months { chosen_of }
+import ./months { are_left_out, chosen_of }
 import ./outputs
 import ./payments { Account, Payment, PaymentKey }
 import ./pricing { Priced, Summary, Totals, is_summary_of }
-import ./rules { is_priced_against, is_right_answer, payments_in }
+import ./rules { has_one_month_each, is_priced_against, is_right_answer, payments_in }
 import ./tiers { Schedule, fee_after, tier_after }
 
 pub type WorkerCount = Int where it >= 1
@@ -32,6 +32,9 @@ pub type Report {
   // Each merchant's summary is the sum of its rows in the priced files.
   claim is_summary_of(@totals, rows_of(@batches))
   claim @summary == outputs.summary_text(@totals)
+
+  // The payments that are priced and those that are left out add up to all of them.
+  claim rows_of(@batches).size + @left_out.values().sum() == payments_of(@batches).size
 
 pub type PricedFile {
   pub readonly name: Text,
@@ -49,6 +52,8 @@ pub spec fn payments_of(files: [PricedFile]) -> [Payment] { files.flat_map(file 
 // `repeats` has the payments that the bookkeeper had already seen.
 type Batch { name: Text, payments: Frozen<List<Payment>>, repeats: List<PaymentKey> }
 type Reading = recorded(Batch) | refused(Invalid)
+
+spec fn joined(batches: [Batch]) -> [Payment] { batches.flat_map(batch => batch.payments.value) }
 
 // Prices the batches with these names, whose text comes from `read_batch`. If there's a `month`, it
 // prices just the payments that cleared in it.
@@ -68,10 +73,20 @@ pub fn price_all(
     }
   }
 
-  // Each payment is charged once, and is priced against all of the batches. This takes it that the
-  // mailbox carries each call to the one bookkeeper, and brings back its reply.
+  // The other payments are counted, each in its own month.
+  claim if succeeds {
+    are_left_out(result.left_out, payments_of(result.batches), month)
+  }
+
+  // Each chosen payment is charged once, and is priced against all of the batches. This takes it
+  // that the mailbox carries each call to the one bookkeeper, and brings back its reply.
   claim every ledger: Ledger {
     if succeeds and ledger.took_the_calls() { is_right_answer(rows_of(result.batches), schedule) }
+  }
+
+  // On the same terms, no merchant and id is in two months, so none is both priced and left out.
+  claim every ledger: Ledger {
+    if succeeds and ledger.took_the_calls() { has_one_month_each(payments_of(result.batches)) }
   }
 
   // A run is only refused for a batch that can't be read or parsed, or for a repeat.
@@ -94,6 +109,10 @@ fn make_both_passes(
 ) -> Report {
   claim every ledger: Ledger {
     if succeeds and ledger.took_the_calls() { is_right_answer(rows_of(result.batches), schedule) }
+  }
+
+  claim every ledger: Ledger {
+    if succeeds and ledger.took_the_calls() { has_one_month_each(payments_of(result.batches)) }
   }
 
   claim if fails { had_bad_batch() or had_repeat() }
@@ -120,6 +139,17 @@ fn make_both_passes(
 
     all_rows_are_priced(report.batches, schedule, ledger.payments())
     rules.rows_match_chosen_books(rows, report.totals, schedule, month, all, ledger.payments())
+  }
+
+  prove every ledger: Ledger {
+    if ledger.took_the_calls() { has_one_month_each(all) }
+  } by {
+    prove bookkeeper.replies_hold_of(ledger.payments())
+    prove every batch in batches {
+      every payment in batch.payments.value { ledger.payments().has(payment) }
+    }
+
+    prove every payment in all { ledger.payments().has(payment) }
   }
 
   report
@@ -247,11 +277,13 @@ fn price_batches(
   claim result.batches.size == batches.size
   claim every at, file in result.batches { is_file_for(batches[at], month, file) }
   claim every file in result.batches { was_priced(file.rows.value, schedule) }
+  claim are_left_out(result.left_out, payments_of(result.batches), month)
   claim bookkeeper.was_closed(schedule, month, result.totals) and bookkeeper.sent_nothing()
 
   totals_in_books = months.select_totals(bookkeeper.close(schedule), month)
   files = tasks.map(batches, max_tasks: workers, batch => price_batch(schedule, month, batch))
   prove every at, file in files { is_file_for(batches[at], month, file) }
+  proof files_have_the_chosen_payments(batches, month, files)
   summary = summarize(files)
   if not summary.agrees_with(totals_in_books) {
     panic("the priced payments don't add up to the bookkeeper's totals")
@@ -294,7 +326,7 @@ proof fn files_have_the_chosen_payments(batches: [Batch], month: YearMonth?, fil
   require files.size == batches.size
   require every at, file in files { is_file_for(batches[at], month, file) }
 
-  claim payments_of(files) == batches.flat_map(batch => batch.payments.value)
+  claim payments_of(files) == joined(batches)
   claim payments_in(rows_of(files)) == chosen_of(payments_of(files), month)
 
   if files.size > 0 {
@@ -368,8 +400,15 @@ fn summarize(files: [PricedFile]) -> Summary {
 }
 
 fn count_left_out(batches: [Batch], month: YearMonth?) -> Map<YearMonth, Int> {
+  claim are_left_out(result, joined(batches), month)
+  claim result.values().sum() + chosen_of(joined(batches), month).size == joined(batches).size
+
   var counts = Map<YearMonth, Int>()
-  for batch in batches {
+  for at, batch in batches {
+    invariant are_left_out(counts, joined(batches[..at]), month)
+    invariant counts.values().sum() + chosen_of(joined(batches[..at]), month).size
+      == joined(batches[..at]).size
+
     months.count_left_out(edit counts, batch.payments.value, month)
   }
 
