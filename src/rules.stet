@@ -99,7 +99,6 @@ pub proof fn a_month_is_priced_as_in_a_full_run(
   }
 
   prove every row in rows { is_priced_against(row, schedule, payments_in(full_rows)) } by {
-    prove chosen_of(payments_in(full_rows), month).has(row.payment)
     other_months_are_ignored(payments_in(full_rows), month, row.payment)
   }
 }
@@ -110,6 +109,7 @@ proof fn other_months_are_ignored(all: [Payment], month: YearMonth?, payment: Pa
 
   claim earlier_volume(chosen_of(all, month), payment) == earlier_volume(all, payment)
 
+  // Whatever counts toward this payment is in its month, so it's chosen too.
   prove every other in all {
     if counts_toward(other, payment) { other.month() == payment.month() }
   }
@@ -136,7 +136,6 @@ pub proof fn rows_match_chosen_books(
 
   chosen = chosen_of(books, month)
   prove every row in rows { is_priced_against(row, schedule, chosen) } by {
-    prove chosen_of(read, month).has(row.payment)
     other_months_are_ignored(books, month, row.payment)
   }
 

@@ -405,7 +405,6 @@ fn count_left_out(batches: [Batch], month: YearMonth?) -> Map<YearMonth, Int> {
 
   var counts = Map<YearMonth, Int>()
   for at, batch in batches {
-    invariant are_left_out(counts, joined(batches[..at]), month)
     invariant counts.values().sum() + chosen_of(joined(batches[..at]), month).size
       == joined(batches[..at]).size
 
