@@ -11,7 +11,8 @@ batches at once, while one bookkeeper keeps the volumes.
 
 **Give each run all of the month's files so far.** Nothing is remembered between runs, since a late
 payment can change the fees of payments that arrived before it. `--out` names a new or empty folder.
-`--workers N` sets how many batches are worked on at once, by default one for each core.
+`--workers N` sets how many batches are worked on at once, by default one for each core. If the files
+also hold another month's payments, add `--month` (see [Billing one month](#billing-one-month)).
 
 The inputs are CSV, with columns found by name:
 
@@ -98,6 +99,43 @@ can't be printed.
 A million payments against an earlier run of 970,000 took 6 s and 0.8 GB with four workers, or 3.5 s
 and 0.5 GB without `--since`.
 
+## Billing one month
+
+`--month YYYY-MM` prices only the payments that cleared in that month, in UTC, at the same fees as
+they'd have without it. The others are left out of the priced files and the summary. Each batch still
+gets its priced file, even if that's just a header, and a month with no payments isn't an error. A
+cut-off batch, a bad row or a repeated payment refuses the run, whatever its month.
+
+**When a file has payments from two months, run once for each month.** Give each run every file that
+has any of that month's payments, and that month's last billed run as `--since`. Here
+example/feb.csv has February's first payment, and a late one from January:
+
+    tmp/main --tiers example/tiers.csv --month 2027-01 --since tmp/night2 --out tmp/night3-jan \
+      example/mon.csv example/tue.csv example/feb.csv
+    tmp/main --tiers example/tiers.csv --month 2027-02 --out tmp/night3-feb example/feb.csv
+
+After saving, a run prints a count for each month that it left out, oldest first, and then any bill's
+total. So January's run prints:
+
+    left out 1 from 2027-02
+    added 5.30, corrections 0.00, to bill 5.30
+
+It's February's first night, so its bill is its summary, 9.00 for acme, and its run prints only:
+
+    left out 1 from 2027-01
+
+On the next night, February's run takes `--since tmp/night3-feb`. **A payment that's left out isn't
+billed until its own month is run,** so run any month whose count has grown. The exit code is 0 even
+if the counts can't be printed.
+
+**The `--since` run should hold just the chosen month.** Its payments from other months count as
+missing, and `--allow-removed` would credit all of their fees. If the last run that you billed has
+several months, first price its batches again, with the same tiers, once for each `--month` and with
+no `--since`. Don't bill those runs, since their fees are the same. Use each as its month's `--since`.
+
+**A payment that's resent with a time in another month is missing from its old month's run.** With
+`--allow-removed` it's credited there as `removed`, and its new month's run adds it.
+
 ## What's proved
 
 The proofs begin with the payments and tiers that the CSV reader returns, or for a clearing time with
@@ -122,21 +160,28 @@ they don't rule out a crash.
   a payment dearer.
 
 **Of a run, with any number of workers:**
-- Each batch has one priced file, with a line for each payment that was read from it, in order.
+- Each batch has one priced file, with a line for each payment that was read from it, in order. With
+  `--month`, that's each one that cleared in that month.
+- Every other payment is counted as left out, in its own month, and only a month that has any gets a
+  count. The counts and the priced rows add up to all of the payments. The text to print has a line
+  for each count, oldest first.
 - No batch is priced unless the text that was read from it ends with a line break.
 - The summary has a line for each merchant and month in the priced files, and no other. Its count,
   volume and fees are the sums of those files' rows.
 - The workers only refuse a run if a batch can't be read or parsed, or the bookkeeper reports a
   repeat. They price nothing once it has reported one.
 - No file is written except as part of one folder, after the pricing has finished.
+- What was left out is only printed after that folder has been saved.
 - Apart from `--help`, the command exits with 0 just when the save of that folder has succeeded.
 
 **Of a run, if the mailbox carries each call to the one bookkeeper and brings back its reply:**
 - No payment is charged twice, and each row's earlier volume, tier and fee are right for the
-  payments in all of the batches. This proof also uses the check below, to show that the batches
-  have just the payments that are in the books.
+  payments in all of the batches. This proof also uses the check below, to show that the priced
+  payments are just those that the books have for the months being priced.
 - So the same payments get the same rows and the same totals, however they're split or ordered, and
   a merchant never drops back to a dearer tier within a month.
+- A payment in the chosen month has the same earlier volume, tier and fee as it would without
+  `--month`. No merchant and id is in two months, so none is both priced and left out.
 
 **Of a run with `--since`,** given the rows that were read from the earlier folder:
 - The bill that's saved is worked out from those rows and from all of this run's priced rows.
@@ -162,15 +207,17 @@ that the bookkeeper works out from its books. If it doesn't, the run panics and 
 - That the mailbox carries calls and replies as the proof takes it to. Concurrent calls to the
   bookkeeper are checked against a sequential model.
 - That a valid run finishes, and passes its own check.
-- That the command gives the workers the files and tiers that it was asked for, saves each text
-  under the right name, and has the right message and exit code for each failure.
+- That the command gives the workers the files, tiers and month that it was asked for, saves each
+  text under the right name, and has the right message and exit code for each failure.
+- That only YYYY-MM is taken as a month, that a repeat with both copies in a month that's left out is
+  refused, and that the counts are printed, before the bill's total.
 - That the saved files are the same, byte for byte, for any split, order and number of workers.
   They're compared with a slow model on generated payments, and the built program's with another on
-  300,000 (test/month.py).
+  300,000 (test/month.py), with and without `--month`.
 - That the earlier run is read from the folder that `--since` names, with all of its priced files,
   and that nothing is saved inside it. That a cut-off file or a bad row there refuses the run, and
   that whatever a run wrote is read back and accepted.
 - The text of the printed total, and of the messages about missing payments and damage. The built
   program's corrections, bill and total are compared with a model's on a million payments
-  (test/nights.py), and test/since.py tries odd file names, links and a total that can't be printed.
+  (test/nights.py), and test/since.py tries odd file names, links and lines that can't be printed.
 - That a kill, a power cut or a failing disk leaves all of the output or none.
