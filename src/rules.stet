@@ -193,7 +193,7 @@ proof fn own_payments_stay(account: Account, month: YearMonth?, books: [Payment]
 
 // Rows that were priced against the books are right, if they have every payment in the books. The
 // summary's counts show that they have no other, and none twice.
-proof fn rows_match_books(
+pub proof fn rows_match_books(
   rows: [Priced],
   totals: Map<Account, Totals>,
   schedule: Schedule,
