@@ -138,22 +138,26 @@ no `--since`. Don't bill those runs, since their fees are the same. Use each as 
 
 ## What's proved
 
-The proofs begin with the payments and tiers that the CSV reader returns, or for a clearing time with
-the text of its cell, and end with the text of each output file. They're about runs that finish, so
-they don't rule out a crash.
+All of the proofs have these limits:
+- **They're about one run, and the files that it's given.** They don't show that it was given every
+  batch, or that `--since` names the last run billed. Two months' runs can each charge the same
+  payment, if it was resent with another month's time and neither run is given both copies.
+- **They go from the rows that were read to the text of each output file.** Reading the options and
+  the CSV, and putting each text in its file, are only tested.
+- **They're about runs that finish.** They don't rule out a crash, and a run that's killed may have
+  saved its folder without printing anything or exiting with 0.
 
 **Of each step:**
-- A clearing time stays in the UTC minute that it names. A leap second becomes that minute's last
-  nanosecond, and no other time is moved. This holds from the year 0000 on (see NOTES.md).
+- A clearing time stays in the UTC minute that its text names. A leap second becomes that minute's
+  last nanosecond, and no other time is moved. This holds from the year 0000 on (see NOTES.md).
 - A payment's month is the calendar month, in UTC, that it cleared in, leap years included.
 - The bookkeeper reports as repeats just the payments whose merchant and id it has already seen, and
   takes all the others.
-- It gives out no volume while it still takes batches. After that, the earlier volume that it gives
-  for a payment is the sum of the merchant's recorded payments that cleared before it in the same
-  month, with ties broken by id. The order of recording can't change that sum, and nor can the
-  payment itself, a later one, another merchant's or one that's 31 days older.
-- When the books close, it gives the count, volume and fees of the recorded payments, for each
-  merchant and month that has any.
+- It gives out no volume until it has stopped taking batches.
+- A payment's earlier volume is the sum of the merchant's recorded payments that cleared before it in
+  the same month, with ties broken by id. The order in which they arrived can't change it. Nor can
+  the payment itself, a later one, another merchant's, or one that's 31 days older or more.
+- The bookkeeper's own count, volume and fees are right for each merchant and month that it recorded.
 - A payment is priced at the highest tier that its earlier volume had reached. So the payment that
   crosses a threshold stays at the lower tier.
 - A fee is its tier's percentage, to the nearest cent, plus the fixed part. More volume never makes
@@ -162,9 +166,8 @@ they don't rule out a crash.
 **Of a run, with any number of workers:**
 - Each batch has one priced file, with a line for each payment that was read from it, in order. With
   `--month`, that's each one that cleared in that month.
-- Every other payment is counted as left out, in its own month, and only a month that has any gets a
-  count. The counts and the priced rows add up to all of the payments. The text to print has a line
-  for each count, oldest first.
+- Every other payment is counted as left out, in its own month. The counts and the priced rows add up
+  to all of the payments. There's a "left out" line for just the months that have any, oldest first.
 - No batch is priced unless the text that was read from it ends with a line break.
 - The summary has a line for each merchant and month in the priced files, and no other. Its count,
   volume and fees are the sums of those files' rows.
@@ -174,14 +177,16 @@ they don't rule out a crash.
 - What was left out is only printed after that folder has been saved.
 - Apart from `--help`, the command exits with 0 just when the save of that folder has succeeded.
 
-**Of a run, if the mailbox carries each call to the one bookkeeper and brings back its reply:**
-- No payment is charged twice, and each row's earlier volume, tier and fee are right for the
-  payments in all of the batches. This proof also uses the check below, to show that the priced
-  payments are just those that the books have for the months being priced.
-- So the same payments get the same rows and the same totals, however they're split or ordered, and
-  a merchant never drops back to a dearer tier within a month.
+**Of a run, if the workers' calls to the bookkeeper and its replies are delivered faithfully.** The
+delivery is only tested. These also rely on the check that's made on every run (see below).
+- The run charges no payment twice.
+- Each row's earlier volume, tier and fee are right for the payments in all of the run's batches.
+- With the same tiers, the same payments get the same rows and totals, however they're split or
+  ordered.
+- A merchant never drops back to a dearer tier within a month.
 - A payment in the chosen month has the same earlier volume, tier and fee as it would without
-  `--month`. No merchant and id is in two months, so none is both priced and left out.
+  `--month`.
+- No payment, known by its merchant and id, is both priced and left out.
 
 **Of a run with `--since`,** given the rows that were read from the earlier folder:
 - The bill that's saved is worked out from those rows and from all of this run's priced rows.
@@ -190,7 +195,8 @@ they don't rule out a crash.
 - The bill has a line for each merchant and month in either run, and no other. Its figures are as
   described above, and the earlier fees plus `to_bill` equal this run's fees.
 - The same rows give the same corrections and bill, whatever order either run has them in.
-- Without `--allow-removed`, nothing is saved unless this run has every earlier payment.
+- Without `--allow-removed`, nothing is saved unless this run prices every earlier payment. One that
+  `--month` leaves out counts as missing, so with `--allow-removed` its whole fee is credited.
 - Nothing is saved if the earlier rows have a payment twice, or if the summary that was read doesn't
   give exactly their counts, volumes and fees.
 - The total is only printed after the folder has been saved.
@@ -204,16 +210,16 @@ that the bookkeeper works out from its books. If it doesn't, the run panics and 
 
 - Reading CSV: that each cell goes to the right field and becomes the right id, amount or percent,
   and a bad one is refused. That a batch that's cut after a line break inside a cell is refused.
-- That the mailbox carries calls and replies as the proof takes it to. Concurrent calls to the
-  bookkeeper are checked against a sequential model.
+- That the workers' calls and the bookkeeper's replies are delivered faithfully. Calls made at the
+  same time are compared with a model that takes them one by one.
 - That a valid run finishes, and passes its own check.
 - That the command gives the workers the files, tiers and month that it was asked for, saves each
   text under the right name, and has the right message and exit code for each failure.
 - That only YYYY-MM is taken as a month, that a repeat with both copies in a month that's left out is
   refused, and that the counts are printed, before the bill's total.
 - That the saved files are the same, byte for byte, for any split, order and number of workers.
-  They're compared with a slow model on generated payments, and the built program's with another on
-  300,000 (test/month.py), with and without `--month`.
+  They're compared with a slow model on generated payments. The built program is compared with a
+  second model on 300,000 payments, with and without `--month` (test/month.py).
 - That the earlier run is read from the folder that `--since` names, with all of its priced files,
   and that nothing is saved inside it. That a cut-off file or a bad row there refuses the run, and
   that whatever a run wrote is read back and accepted.
