@@ -52,3 +52,61 @@ Each was seen with example/tiers.csv. The `night` folders are those of README.md
 
 An earlier run whose summary.csv or `priced` is a link to outside it is refused, which is safe. But
 the message tells the user to edit package.stet.
+
+## 2027-01-07, second review, of commit 1031e24
+
+**Two bugs found.** The first gives a wrong bill, but needs unlucky timing. The second only refuses.
+Each case used example/tiers.csv.
+
+### Bugs, worst first
+1. **A batch that's overwritten by a longer one while it's read is priced as a mix of the two.**
+   - Input: live.csv has 100,000 rows like `p0000000,acme,2027-01-04T10:00:00Z,100.00`, with ids
+     counting up. new.csv has those rows at 200.00, and ten more. Start a run on live.csv, and send it
+     SIGSTOP at random in its first 6 ms, to stand for a stalled read. Run `cp new.csv live.csv` to
+     its end, and send SIGCONT.
+   - Right answer: the old file's fees (210,039.00), the new file's (410,075.00), or a refusal. No
+     sender sent anything else, and both files are whole.
+   - What it did: in 37 of 100 tries it priced the old file's first rows and the new file's others,
+     with fees such as 297,736.00 or 397,600.00. It exited with 0, and printed nothing.
+   - It also happened with no pause, in 34 of 150 tries, when the new text was written over the old
+     without emptying the file first. It wasn't seen with `mv`, with a new file of the same size, or
+     with `cp` and no pause. The next run with `--since` billed the difference.
+2. **Some rows of empty cells refuse the run, though NOTES.md says that they're skipped.**
+   - Input: example/mon.csv with the line `,,,` above its header, which is how a spreadsheet saves a
+     blank first row. Or the same file with `,,` as its last line.
+   - Right answer: acme's fees are 15.10, as with a blank first line, or `,,,` as the last.
+   - What it did: it exited with 1. The first says "payment_id: there's no column with this name (no
+     field matches '' or '' or '' or some more)", and the second says "a row has a different number
+     of cells than the header". The table of tiers is refused too, with `,,` above its header.
+
+### More gaps for the owner to decide, worst first
+The first review's nine are still open. The `night` folders are those of README.md's examples.
+
+1. **Stray quotes in a column that's ignored can swallow payments.** A batch has p1, p2 and p3 of
+   README.md's example, in that order, and a `note` column. p1's note is `"Big TV`, and p2's is
+   `screen 40"`. That's valid CSV for one long note, so p2 is neither priced nor counted. acme is
+   billed 26.70 instead of 38.20, with no warning. Should a line break inside a cell be refused?
+2. **A late payment's run reprices its whole month with whatever tiers it's given.** Say the first
+   two rates rise to 3.4% and 3.0% in February, and the table is edited. Night 3's January run then
+   bills 13.05 instead of 5.30. It lists January's four earlier payments as `repriced`, as if the late
+   one had caused that. The ticket allows a corrected table, but README.md doesn't say to keep each
+   month's own.
+3. **An earlier run can lose a merchant unnoticed,** as README.md says of edits. With bolt's line
+   deleted from both night2's summary and its priced file, the next night bills bolt's 1.75 again.
+4. **What was left out is only printed, and never saved.** With a full standard output, February's run
+   exits with 0 and says so on standard error, and its folder has no trace of the late January
+   payment. An interrupt just after the save loses the printed lines too, as README.md allows.
+
+### What was tried, on the built program
+- 40,000 randomly damaged batches and tables, against a separate CSV reader and model. All 5,206 that
+  both took matched, and each saved run was accepted by `--since`. The two disagreed only on empty
+  rows (bug 2), and on numbers such as `5.`, `.5` and `+5`, or with spaces, which the program takes.
+- Batches replaced during a run in several ways, and 180 runs sent SIGINT, SIGTERM or SIGHUP. Exit
+  code 0 always came with a saved bill and its total.
+- 1,500 batches with up to 1,500 workers, as few as 32 open files, and 1 to 64 cores. The summary was
+  always the same. A run that ran out of memory failed, and saved nothing.
+- A 4.4 GB batch, 200,000 tiers, ten million digits in a cell, a million payments in orders that are
+  hard to sort, and 1.5 million that were all repeated, removed or repriced. None took over 8 s.
+  Twenty million payments took 55 s and 12 GB, or 90 s and 16 GB with `--since`.
+- Names that aren't UTF-8 or have 255 bytes, empty or misspelled options, batches joined by `cat`,
+  a deleted working folder, and `--since` through a link. Each was priced rightly or refused.
