@@ -452,6 +452,13 @@ const batch_header = "payment_id,merchant,cleared_at,amount\n"
 const priced_header = "payment_id,merchant,cleared_at,amount,earlier_volume,tier,fee\n"
 const summary_header = "merchant,month,payments,volume,fees\n"
 
+// This is example/feb.csv, whose first payment is a late one.
+const february = batch_header + """
+  p5,acme,2027-01-31T22:00:00Z,200.00
+  p6,acme,2027-02-01T09:00:00Z,300.00
+
+  """
+
 const january = batch_header + """
   j1,acme,2027-01-30T10:00:00Z,900.00
   j2,acme,2027-01-31T20:00:00Z,200.00
@@ -573,6 +580,52 @@ test "an earlier run's other months are missing, and the message warns against c
     )
     expect price_month("2027-02", "--since both --allow-removed --out out jan.csv feb2.csv")
       == printed(["left out 3 from 2027-01", "added 0.00, corrections -35.30, to bill -35.30"])
+  })
+}
+
+fn other_month(month: Str, folder: Str, chosen: Str) -> CommandResult {
+  failure(
+    1,
+    "{folder}: the earlier run has payments from {month}, "
+      + "so a run for just {chosen} can't be billed against it",
+  )
+}
+
+test "--month refuses an earlier run that has another month, even with --allow-removed"
+    with scenarios {
+  flag = each("--allow-removed", "")
+  with_tool(() => {
+    write_file("feb.csv", february)
+    batches = "in/mon.csv in/tue.csv feb.csv"
+    expect run_command("--tiers tiers.csv --out all {batches}") == CommandResult {}
+    expect price_month("2027-02", "--since all {flag} --out out {batches}")
+      == other_month("2027-01", "all", "2027-02")
+    expect price_month("2027-01", "--since all {flag} --out out {batches}")
+      == other_month("2027-02", "all", "2027-01")
+    expect read_file("out/summary.csv") is none
+  })
+}
+
+test "the oldest other month is reported, after any damage and before what's missing"
+    with scenarios {
+  at_the_turn_of_the_month(() => {
+    expect run_command("--tiers tiers.csv --out all feb1.csv jan.csv") == CommandResult {}
+    expect price_month("2027-02", "--since all --out out feb2.csv")
+      == other_month("2026-12", "all", "2027-02")
+    expect price_month("2026-12", "--since all --out out feb2.csv")
+      == other_month("2027-01", "all", "2026-12")
+
+    write_file("all/summary.csv", summary_header)
+    expect price_month("2027-02", "--since all --out out feb2.csv")
+      == failure(1, "all/summary.csv: the summary doesn't match the priced files' rows")
+  })
+}
+
+test "an earlier run with no payments suits any month" with scenarios {
+  at_the_turn_of_the_month(() => {
+    expect price_month("2027-03", "--out empty jan.csv") == printed(["left out 3 from 2027-01"])
+    expect price_month("2027-01", "--since empty --out out jan.csv")
+      == billed("added 35.30, corrections 0.00, to bill 35.30")
   })
 }
 
