@@ -1,6 +1,8 @@
 // What to bill each merchant, given what an earlier run has already billed.
+import time { YearMonth }
 import ./corrections { Correction, are_corrections }
 import ./money { Cents }
+import ./months { is_chosen }
 import ./payments { Account }
 import ./pricing { Priced }
 import ./runs { Run }
@@ -112,6 +114,11 @@ pub spec fn is_bill_for(bill: Bill, earlier: Run, current: Run) -> Bool {
       and line.added_fees == fees_added(current.rows.values(), earlier, account)
       and line.corrections == differences_in(bill.corrections, account)
   }
+}
+
+pub spec fn is_only_for(bill: Bill, chosen: YearMonth?) -> Bool {
+  (every account, _ in bill.lines { is_chosen(account.month, chosen) })
+    and every correction in bill.corrections { is_chosen(correction.account.month, chosen) }
 }
 
 pub spec fn line_of(lines: Map<Account, Line>, account: Account) -> Line {

@@ -9,9 +9,10 @@ import file_trees
 import io
 import system
 import time { YearMonth }
-import ./billing { Bill, is_bill_for }
+import ./billing { Bill, is_bill_for, is_only_for }
 import ./earlier
 import ./inputs { Invalid }
+import ./months { are_all_in }
 import ./outputs
 import ./runs { Run }
 import ./tiers { Schedule }
@@ -56,6 +57,14 @@ claim before save(report, _, _) {
 
 claim before save(report, bill, _) {
   last bill_if_asked(priced, _) returned due and identical(priced, report) and identical(due, bill)
+}
+
+// A run with --month never bills or credits any other month. A first night's bill is its summary,
+// which has just the months of the priced rows.
+claim before save(report, bill, _) {
+  last cli.read<Options>(_, _, _, _, _) returned options
+    and are_all_in(workers.rows_of(report.batches), options.month)
+    and if bill is some(due) { is_only_for(due, options.month) }
 }
 
 // The counts and the total are only printed once the run is saved.

@@ -1,7 +1,7 @@
 // Which payments a run prices, and how many it leaves out. With no month, it prices all of them.
 import time { YearMonth }
 import ./payments { Account, Payment }
-import ./pricing { Totals }
+import ./pricing { Priced, Totals }
 
 // Returns the batch's payments that are to be priced, in their order.
 pub fn select(batch: Frozen<List<Payment>>, chosen: YearMonth?) -> Frozen<List<Payment>> {
@@ -49,6 +49,10 @@ pub spec fn is_chosen(month: YearMonth, chosen: YearMonth?) -> Bool {
 
 pub spec fn chosen_of(all: [Payment], chosen: YearMonth?) -> [Payment] {
   all.filter(payment => is_chosen(payment.month(), chosen))
+}
+
+pub spec fn are_all_in(rows: [Priced], chosen: YearMonth?) -> Bool {
+  every row in rows { is_chosen(row.payment.month(), chosen) }
 }
 
 spec fn left_out_of(all: [Payment], month: YearMonth, chosen: YearMonth?) -> Int {
