@@ -1,13 +1,7 @@
 # Notes
 
 ## Open questions about the spec
-- Should `--month` also leave out the other months of the `--since` run? It doesn't, since rules 10
-  and 11 cover every earlier payment. So those payments are missing from this run, which is refused,
-  and `--allow-removed` credits them in full. The refusal warns of that, and README.md says how to
-  split such a run by month.
-- Should a payment that's been resent with a time in another month count as `moved` under `--month`?
-  It counts as missing, and with `--allow-removed` as `removed`, since this run doesn't charge it in
-  its new month. That month's own run adds it.
+None.
 
 ## Rules that must always hold
 1. A payment's tier depends only on its merchant's payments that cleared earlier in the same month,
@@ -32,6 +26,7 @@
 14. `--since` changes nothing in the earlier run's folder, or in this run's priced files and summary.
 15. A payment in the chosen month has the same earlier volume, tier and fee as it would without
     `--month`.
+16. A run with `--month` never bills or credits any other month.
 
 ## Other rules that a user would notice
 - A volume exactly at a threshold is past it. With a threshold of 1,000.00, the payment that brings
@@ -75,8 +70,8 @@
   The next run with that `--out` removes it. A batch can't have a name of that form.
 - A payment whose fee and month are the same as in the earlier run has no correction, even if its
   tier, amount or clearing time changed. One that's removed or moved has one, even for a fee of 0.00.
-- A fault in the tiers or batches is reported first, then a damaged earlier run, then missing
-  payments, and last an output that can't be saved.
+- A fault in the tiers or batches is reported first, then a damaged earlier run, then one that has
+  a month other than `--month`, then missing payments, and last an output that can't be saved.
 - Of several faults in an earlier run, the one reported is the first of these: its summary can't be
   read or parsed, its `priced` folder can't be listed, a priced file is bad (the first by name), a
   payment is there twice (the first by merchant and id), or the summary doesn't match.

@@ -128,10 +128,10 @@ On the next night, February's run takes `--since tmp/night3-feb`. **A payment th
 billed until its own month is run,** so run any month whose count has grown. The exit code is 0 even
 if the counts can't be printed.
 
-**The `--since` run should hold just the chosen month.** Its payments from other months count as
-missing, and `--allow-removed` would credit all of their fees. If the last run that you billed has
-several months, first price its batches again, with the same tiers, once for each `--month` and with
-no `--since`. Don't bill those runs, since their fees are the same. Use each as its month's `--since`.
+**A `--since` run that has a payment in any other month is refused,** even with `--allow-removed`.
+That exits with 1, and names the oldest such month. If the last run that you billed has several
+months, first price its batches again, with the same tiers, once for each `--month` and with no
+`--since`. Don't bill those runs, since their fees are the same. Use each as its month's `--since`.
 
 **A payment that's resent with a time in another month is missing from its old month's run.** With
 `--allow-removed` it's credited there as `removed`, and its new month's run adds it.
@@ -195,8 +195,10 @@ delivery is only tested. These also rely on the check that's made on every run (
 - The bill has a line for each merchant and month in either run, and no other. Its figures are as
   described above, and the earlier fees plus `to_bill` equal this run's fees.
 - The same rows give the same corrections and bill, whatever order either run has them in.
-- Without `--allow-removed`, nothing is saved unless this run prices every earlier payment. One that
-  `--month` leaves out counts as missing, so with `--allow-removed` its whole fee is credited.
+- Without `--allow-removed`, nothing is saved unless this run prices every earlier payment. One that's
+  been resent into a month that `--month` leaves out counts as missing.
+- With `--month`, nothing is saved if an earlier row is in another month. The bill and the
+  corrections have no line for any other month.
 - Nothing is saved if the earlier rows have a payment twice, or if the summary that was read doesn't
   give exactly their counts, volumes and fees.
 - The total is only printed after the folder has been saved.

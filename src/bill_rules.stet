@@ -1,8 +1,11 @@
 // The rules that must hold of any bill. They follow from how billing.stet says that one is made.
+import time { YearMonth }
 import ./billing {
   Bill, added_count, differences_in, fees_added, fees_in, has_account, is_added_to, is_bill_for,
+  is_only_for,
 }
 import ./corrections { Correction, are_corrections, due, is_in_order }
+import ./months { are_all_in }
 import ./payments { Account, PaymentKey }
 import ./pricing { Priced }
 import ./runs { Run }
@@ -129,6 +132,15 @@ spec fn fee_if_same(before: Priced, row: Priced, account: Account) -> Int {
 pub spec fn to_bill_in(bill: Bill, account: Account) -> Int {
   line = bill.lines.get(account) else return 0
   line.added_fees + line.corrections
+}
+
+// If both runs keep to one month, then so do the bill and its corrections.
+pub proof fn a_bill_has_no_other_month(bill: Bill, earlier: Run, current: Run, month: YearMonth?) {
+  require is_bill_for(bill, earlier, current)
+
+  claim if are_all_in(earlier.rows.values(), month) and are_all_in(current.rows.values(), month) {
+    is_only_for(bill, month)
+  }
 }
 
 // The same rows give the same corrections and bill, however either run's were split or ordered.

@@ -3,6 +3,7 @@ import io
 import tasks
 import time { YearMonth }
 import ./inputs { Invalid }
+import ./months { are_all_in }
 import ./payments { Account, PaymentKey }
 import ./pricing { Priced, Summary, Totals, is_summary_of }
 import ./runs { Run }
@@ -117,8 +118,21 @@ fn places_of(key: PaymentKey, files: [SavedFile]) -> Text {
   holders.map(file => file.path).join(", ")
 }
 
+// A month's run leaves the other months out, so it would credit all of their fees.
+pub fn EarlierRun.refuse_other_months(self, chosen: YearMonth?) {
+  claim succeeds == are_all_in(@run.rows.values(), chosen)
+
+  month = chosen else return
+  others = @run.rows.map((_, row) => row.payment.month()).filter(each => each != month)
+  oldest = others.min() else return
+  fail Invalid {
+    reason: "the earlier run has payments from {oldest}, "
+      + "so a run for just {month} can't be billed against it",
+  }
+}
+
 // A batch that was forgotten mustn't become a credit.
-pub fn EarlierRun.refuse_missing(self, current: Run, month: YearMonth?) {
+pub fn EarlierRun.refuse_missing(self, current: Run) {
   claim succeeds == current.has_all_of(@run)
 
   missing = @run.rows.filter_map((key, _) => if current.rows.has(key) { none } else { key })
@@ -127,13 +141,6 @@ pub fn EarlierRun.refuse_missing(self, current: Run, month: YearMonth?) {
   fail Invalid {
     reason: "this run is missing {missing.size} earlier {noun}, "
       + "starting with {first.id} of {first.merchant} in {places_of(first, @files)} "
-      + "(to credit what's missing, give --allow-removed){@other_months_warning(month)}",
+      + "(to credit what's missing, give --allow-removed)",
   }
-}
-
-// The other months are missing because of --month, so --allow-removed is seldom what's wanted.
-fn EarlierRun.other_months_warning(self, chosen: YearMonth?) -> Text {
-  month = chosen else return ""
-  if @run.rows.all((_, row) => row.payment.month() == month) { return "" }
-  "; the earlier run has months other than {month}, and --allow-removed would credit all their fees"
 }

@@ -9,6 +9,7 @@ import file_trees
 import io
 import system
 import time { YearMonth }
+import ./bill_rules
 import ./billing { Bill, is_bill_for, is_only_for }
 import ./earlier
 import ./inputs { Invalid }
@@ -120,11 +121,23 @@ fn bill_if_asked(report: Report, options: Options) -> Bill? {
     }
   }
 
+  claim if succeeds and result is some(bill) {
+    if are_all_in(workers.rows_of(report.batches), options.month) {
+      is_only_for(bill, options.month)
+    }
+  }
+
   folder = try options.since
   before = earlier.read(folder.path(), options.worker_count())
+  before.refuse_other_months(options.month) catch e {
+    fail Invalid { reason: "{folder.text()}: {e.reason}" }
+  }
+
   current = run_of(report)
-  if not options.allow_removed { before.refuse_missing(current, options.month) }
-  Bill(before.run, current)
+  if not options.allow_removed { before.refuse_missing(current) }
+  due = Bill(before.run, current)
+  proof bill_rules.a_bill_has_no_other_month(due, before.run, current, options.month)
+  due
 }
 
 fn run_of(report: Report) -> Run {

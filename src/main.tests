@@ -568,21 +568,6 @@ test "a payment that's resent into another month is only credited with --allow-r
   })
 }
 
-test "an earlier run's other months are missing, and the message warns against crediting them"
-    with scenarios {
-  at_the_turn_of_the_month(() => {
-    expect run_command("--tiers tiers.csv --out both jan.csv feb2.csv") == CommandResult {}
-    expect price_month("2027-02", "--since both --out out jan.csv feb2.csv") == failure(
-      1,
-      "this run is missing 3 earlier payments, starting with j1 of acme in both/priced/jan.csv "
-        + "(to credit what's missing, give --allow-removed); the earlier run has months other than "
-        + "2027-02, and --allow-removed would credit all their fees",
-    )
-    expect price_month("2027-02", "--since both --allow-removed --out out jan.csv feb2.csv")
-      == printed(["left out 3 from 2027-01", "added 0.00, corrections -35.30, to bill -35.30"])
-  })
-}
-
 fn other_month(month: Str, folder: Str, chosen: Str) -> CommandResult {
   failure(
     1,
