@@ -216,6 +216,62 @@ test "a batch may end with CRLF, and the table of tiers needs no final line brea
   })
 }
 
+fn line_break(name: Str, line: Int) -> CommandResult {
+  failure(
+    1,
+    "{name}: a cell has a line break (LF or CR) in it, or a quote isn't closed, on line {line}",
+  )
+}
+
+const stray_quotes = """
+  payment_id,merchant,cleared_at,amount,note
+  p1,acme,2027-01-03T11:00:00Z,800.00,"Big TV
+  p2,acme,2027-01-04T15:00:00Z,400.00,screen 40"
+  p3,acme,2027-01-04T16:00:00Z,100.00,
+
+  """
+
+test "stray quotes can't swallow a payment or a tier" with scenarios {
+  with_tool(() => {
+    write_file("notes.csv", stray_quotes)
+    write_file("cut.csv", stray_quotes.trim_end())
+    expect price_into_out("notes.csv") == line_break("notes.csv", 2)
+    expect price_into_out("cut.csv") == cut_off("cut.csv")
+
+    write_file(
+      "tiers.csv",
+      """
+        from_volume,percent,fixed_fee,note
+        0,2.9,0.30,"list
+        1000,2.5,0.30,silver"
+        5000,2.0,0.10,
+
+        """,
+    )
+    expect price_into_out("in/mon.csv in/tue.csv") == line_break("tiers.csv", 2)
+    expect read_file("out/summary.csv") is none
+  })
+}
+
+test "a batch's cell may have commas and quotes, and an earlier run's may have a line break"
+    with scenarios {
+  with_tool(() => {
+    write_file(
+      "mon.csv",
+      "payment_id,merchant,cleared_at,amount,note\n"
+        + "p9,acme,2027-01-04T16:00:00Z,100.00,\"Big TV, screen 40\"\"\"\n",
+    )
+    merchant = each("acme", "\"ac\r\nme\"")
+    write_file("old/summary.csv", summary_header + "{merchant},2027-01,1,100.00,3.20\n")
+    write_file(
+      "old/priced/mon.csv",
+      priced_header + "\"p\n9\",{merchant},2027-01-04T16:00:00Z,100.00,0.00,1,3.20\n",
+    )
+    expect price_into_out("--since old --allow-removed mon.csv")
+      == billed("added 3.20, corrections -3.20, to bill 0.00")
+  })
+}
+
 test "of two folders given as batches, the first is reported as a folder" with scenarios {
   with_tool(() => {
     write_file("a/mon.csv", monday)
