@@ -272,6 +272,28 @@ test "a batch's cell may have commas and quotes, and an earlier run's may have a
   })
 }
 
+test "a spreadsheet's blank row is skipped above the header, or with too few cells" with scenarios {
+  batch = each(",,,\n" + monday, monday + ",,\n")
+  with_tool(() => {
+    write_file("mon.csv", batch)
+    expect price_into_out("mon.csv") == CommandResult {}
+    expect read_file("out/summary.csv") == summary_header + "acme,2027-01,2,500.00,15.10\n"
+  })
+}
+
+test "blank rows in the tiers and the batches don't change the bill" with scenarios {
+  after_two_nights(() => {
+    write_file("tiers.csv", ",,\n{tier_table},,,,\n")
+    write_file("mon.csv", ",,,\n{monday},,\n")
+    write_file(
+      "tue.csv",
+      ("\n,\n\"\",\"\"\n" + tuesday.replace("p1,", ",,,,,,\np1,")).replace("\n", "\r\n"),
+    )
+    expect price_into_out("--since night1 mon.csv tue.csv")
+      == billed("added 25.25, corrections -0.40, to bill 24.85")
+  })
+}
+
 test "of two folders given as batches, the first is reported as a folder" with scenarios {
   with_tool(() => {
     write_file("a/mon.csv", monday)
