@@ -10,12 +10,15 @@ import ./tiers { Schedule, Tier }
 pub data Invalid { reason: Text }
 
 pub fn parse_schedule(text: Str) -> Schedule {
+  claim if succeeds { has_a_line_for_each(result.tiers.size, text) }
+
   Schedule(parse_rows<Tier>(text)) catch tiers.Flaw(flaw) { fail Invalid { reason: flaw.message } }
 }
 
 pub fn parse_batch(text: Str) -> List<Payment> {
   // A batch that's cut off anywhere but just after a line break gives no payments.
   claim if succeeds { text.bytes.last() == '\n' }
+  claim if succeeds { has_a_line_for_each(result.size, text) }
 
   // What's left of a row can still be valid CSV, as when 1250.00 is cut to 12.
   if not text.ends_with("\n") {
@@ -24,6 +27,13 @@ pub fn parse_batch(text: Str) -> List<Payment> {
 
   parse_rows<Payment>(text)
 }
+
+// Apart from its empty rows, the text has one line for the header and one for each row.
+spec fn has_a_line_for_each(row_count: Int, text: Str) -> Bool {
+  text.lines().count(line => not is_empty_row(line)) == 1 + row_count
+}
+
+fn is_empty_row(line: Str) -> Bool { line.split(',').all(cell => cell is "" | "\"\"") }
 
 data PricedRow { payment: Flat<Payment>, earlier_volume: Figure, tier: TierNumber, fee: Fee }
 PricedRow is csv.Csv

@@ -86,6 +86,91 @@ test "wherever a batch is cut, it's refused unless that's just after a row" {
   }
 }
 
+// A file is drawn as lines. The first that isn't an empty row is its header.
+data Layout { lines: List<DrawnLine>, has_mark: Bool, is_note_first: Bool }
+data DrawnLine { contents: Contents, ends_with_crlf: Bool }
+type Contents = empty_row(are_quoted: List<Bool>) | filled(Note) | broken(BrokenNote)
+
+table Note | cell: Str {
+  empty    | ""
+  words    | "Big TV"
+  commas   | "\",Big, TV,\""
+  quotes   | "\"screen 40\"\"\""
+}
+
+table BrokenNote | cell: Str {
+  quoted_lf      | "\"Big\nTV\""
+  quoted_crlf    | "\"Big\r\nTV\""
+  quoted_cr      | "\"Big\rTV\""
+  unquoted_cr    | "Big\rTV"
+  around_commas  | "\"\n,,\n\""
+  stray_quote    | "\"Big TV"
+}
+
+// Checks that `read` gives a row for each line under the header, or names the first broken line.
+// `row` writes the cells of the row with a given number, and `read` returns those numbers.
+fn check_layout(
+  layout: Layout,
+  columns: Str,
+  row: fn(Int) -> Text,
+  read: fn(Str) -> List<Int> fails Invalid,
+) {
+  var text = Text(if layout.has_mark { "\u{feff}" } else { "" })
+  var filled_count = 0, broken_lines = List<Int>()
+
+  // Most long files would be refused, so each is also tried without its broken lines.
+  lines = each(layout.lines, layout.lines.filter(line => line.contents is not :broken(_)))
+  for at, line in lines {
+    if line.contents is :broken(_) { broken_lines.push(at + 1) }
+    note: Str? = match line.contents {
+      :filled(whole) => whole.cell
+      :broken(broken) => broken.cell
+      :empty_row(are_quoted) => {
+        text += are_quoted.map(is_quoted => if is_quoted { "\"\"" } else { "" }).join(",")
+        none
+      }
+    }
+
+    if note is some(cell) {
+      cells = if filled_count == 0 { Text(columns) } else { row(filled_count - 1) }
+      text += if layout.is_note_first { "{cell},{cells}" } else { "{cells},{cell}" }
+      filled_count += 1
+    }
+
+    text += if line.ends_with_crlf { "\r\n" } else { "\n" }
+  }
+
+  if broken_lines.first() is some(number) {
+    expect read(text) fails Invalid {
+      reason: "a cell has a line break (LF or CR) in it, or a quote isn't closed, on line {number}",
+    }
+  } else if filled_count == 0 {
+    expect read(text) fails Invalid { .. }
+  } else {
+    expect read(text) == List.filled_by(filled_count - 1, at => at)
+  }
+}
+
+test "each line of a batch is its header, an empty row or one payment" (layout: Layout) {
+  check_layout(
+    layout,
+    header.trim_end(),
+    number => "p{number},acme,2027-01-05T10:00:00Z,{number}",
+    text => parse_batch(text).map(sale => sale.amount.units / 100),
+  )
+}
+
+test "each line of the table is its header, an empty row or one tier" (layout: Layout) {
+  // A table needs a header and a tier.
+  last = DrawnLine { contents: :filled(:words), ends_with_crlf: false }
+  check_layout(
+    Layout { ..layout, lines: layout.lines + [last, last] },
+    "from_volume,percent,fixed_fee",
+    number => "{number},2.9,0.30",
+    text => parse_schedule(text).tiers.map(tier => tier.from_volume.units / 100),
+  )
+}
+
 test "a table of tiers is read" {
   expect parse_schedule("from_volume,percent,fixed_fee\n0,2.9,0.30\n1000,2.4999,0\n").tiers == [
     Tier { from_volume: 0, percent: 2.9, fixed_fee: 0.30 },
