@@ -27,6 +27,8 @@ None.
 15. A payment in the chosen month has the same earlier volume, tier and fee as it would without
     `--month`.
 16. A run with `--month` never bills or credits any other month.
+17. In a run that's saved, every line of a batch is its header, an empty row, or exactly one payment
+    that's priced or counted as left out.
 
 ## Other rules that a user would notice
 - A volume exactly at a threshold is past it. With a threshold of 1,000.00, the payment that brings
@@ -54,7 +56,10 @@ None.
 - The summary is sorted by merchant, byte by byte, and then by month. A run may cover several months.
 - An id or a merchant that's empty, or begins or ends with a space, is refused. That's any Unicode
   white space, such as a no-break space, and also a zero-width space or a byte-order mark.
-- Blank lines, and rows whose cells are all empty, are skipped.
+- A cell that holds only spaces isn't empty, so a row of those is refused. A file with nothing but
+  empty rows is reported as lacking its first column.
+- Of several bad lines in a batch or the table, the first is reported. A quote that's still open at
+  the end of its line is reported as a line break, whether or not a later line closes it.
 - Clearing times are compared to the nanosecond, and any further digits are dropped.
 - Any time in a leap second, whatever its fraction or offset, counts as 23:59:59.999999999 UTC of the
   day that it ends, and is written so. Ties go by id as usual. A second 60 is only accepted at the
@@ -82,6 +87,9 @@ None.
   if its payment would be refused in a batch, its tier is below 1, or its earlier volume or fee isn't
   digits with up to two decimal places. So is one whose fee is more than twice the largest amount,
   which no table of tiers can give.
+- An earlier run's ids and merchants may hold line breaks. No batch can have such a payment, so it's
+  missing from this run. In those files, a row of empty cells is only skipped if it's below the
+  header and has the same number of cells.
 - An earlier summary doesn't match if it has a merchant and month twice, or one with no priced rows.
 - `--out` can't be the `--since` folder or be inside it. That exits with 3.
 - If the bill's total or the counts of what was left out can't be printed, a line on standard error

@@ -21,6 +21,11 @@ The inputs are CSV, with columns found by name:
 | The tiers | `from_volume`, `percent` (up to four decimal places), `fixed_fee`. The first tier is from 0, volumes rise, and neither part of the fee may rise. |
 | A batch | `payment_id`, `merchant`, `cleared_at` (RFC 3339, with Z or an offset), `amount` (up to two decimal places, as in 12.50, so 1250 means 1,250.00) |
 
+**Each row is one line.** A batch or a table that has a line break (LF or CR) inside any cell is
+refused, even in the header or an ignored column, since two stray quotes could otherwise swallow the
+rows between them. A quoted cell may have commas and doubled quotes. A row whose cells are all empty
+is skipped, wherever it is and however many cells it has, but still counts in line numbers.
+
 **A batch must end with a line break,** LF or CRLF, even if it has only a header. One that doesn't
 may have been cut off, and is refused. The table of tiers needs none. **A batch that's cut just after
 a row can't be told from a whole one,** since senders give no count or total. It's priced without its
@@ -143,11 +148,13 @@ All of the proofs have these limits:
   batch, or that `--since` names the last run billed. Two months' runs can each charge the same
   payment, if it was resent with another month's time and neither run is given both copies.
 - **They go from the rows that were read to the text of each output file.** Reading the options and
-  the CSV, and putting each text in its file, are only tested.
+  each row's cells, and putting each text in its file, are only tested.
 - **They're about runs that finish.** They don't rule out a crash, and a run that's killed may have
   saved its folder without printing anything or exiting with 0.
 
 **Of each step:**
+- A batch that's accepted gives as many payments as it has lines, less one for the header and any
+  that are skipped as empty. So does the table, in tiers. A skipped line has only commas and quotes.
 - A clearing time stays in the UTC minute that its text names. A leap second becomes that minute's
   last nanosecond, and no other time is moved. This holds from the year 0000 on (see NOTES.md).
 - A payment's month is the calendar month, in UTC, that it cleared in, leap years included.
@@ -211,7 +218,8 @@ that the bookkeeper works out from its books. If it doesn't, the run panics and 
 ## What's only tested
 
 - Reading CSV: that each cell goes to the right field and becomes the right id, amount or percent,
-  and a bad one is refused. That a batch that's cut after a line break inside a cell is refused.
+  and a bad one is refused. That a line break inside a cell is refused, with the right line number,
+  and that just the empty rows are skipped.
 - That the workers' calls and the bookkeeper's replies are delivered faithfully. Calls made at the
   same time are compared with a model that takes them one by one.
 - That a valid run finishes, and passes its own check.

@@ -1,6 +1,7 @@
 // Reads the table of tiers, the clearing files and an earlier run's files, which are all CSV.
 import csv
 import format { Flat }
+import system
 import ./money { Figure }
 import ./payments { Account, Payment }
 import ./pricing { Priced, Totals }
@@ -12,7 +13,7 @@ pub data Invalid { reason: Text }
 pub fn parse_schedule(text: Str) -> Schedule {
   claim if succeeds { has_a_line_for_each(result.tiers.size, text) }
 
-  Schedule(parse_rows<Tier>(text)) catch tiers.Flaw(flaw) { fail Invalid { reason: flaw.message } }
+  Schedule(parse_lines<Tier>(text)) catch tiers.Flaw(flaw) { fail Invalid { reason: flaw.message } }
 }
 
 pub fn parse_batch(text: Str) -> List<Payment> {
@@ -25,7 +26,58 @@ pub fn parse_batch(text: Str) -> List<Payment> {
     fail Invalid { reason: "it may be cut off, since a batch must end with a line break" }
   }
 
-  parse_rows<Payment>(text)
+  parse_lines<Payment>(text)
+}
+
+// Reads one row from each line. CSV lets a quoted cell run over several lines, but then two stray
+// quotes would swallow the rows between them.
+fn parse_lines<Row: csv.Csv + Owned>(text: Str) -> List<Row> {
+  claim if succeeds { has_a_line_for_each(result.size, text) }
+
+  var reader = csv.named_line_reader(','), rows = List<Row>(), has_header = false
+  reader.max_row_bytes = system.no_limit
+  lines = text.lines()
+  for at, line in lines {
+    invariant lines[..at].count(each => not is_empty_row(each))
+      == rows.size + if has_header { 1 } else { 0 }
+
+    if is_empty_row(line) {
+      add_whole_row(edit reader, "", at + 1)  // The reader skips a blank line, but counts it.
+      continue
+    }
+
+    add_whole_row(edit reader, line, at + 1)
+    if has_header {
+      rows.push(reader.decode<Row>() catch e { fail Invalid { reason: "{e}" } })
+    } else {
+      check_columns<Row>(line, at)
+      has_header = true
+    }
+  }
+
+  if has_header { return rows }
+  check_columns<Row>("", 0)
+  panic("an empty header has none of the columns")
+}
+
+fn add_whole_row(edit reader: csv.LineReader, line: Str, line_number: Size) {
+  outcome = reader.add_line(line)
+  if reader.is_mid_row() or line.has('\r') {
+    fail Invalid {
+      reason: "a cell has a line break (LF or CR) in it, or a quote isn't closed, "
+        + "on line {line_number}",
+    }
+  }
+
+  if outcome is :invalid(kind) {
+    fail Invalid { reason: "{csv.ParseError { line: line_number, kind }}" }
+  }
+}
+
+// Reads the header as a file with no rows. That file gets its own byte-order mark, so that a second
+// one isn't dropped, and blank lines so that a message has the right line number.
+fn check_columns<Row: csv.Csv + Owned>(header: Str, lines_above: Size) {
+  _ = parse_rows<Row>("\u{feff}{"\n".repeat(lines_above)}{header}")
 }
 
 // Apart from its empty rows, the text has one line for the header and one for each row.
@@ -33,7 +85,14 @@ spec fn has_a_line_for_each(row_count: Int, text: Str) -> Bool {
   text.lines().count(line => not is_empty_row(line)) == 1 + row_count
 }
 
-fn is_empty_row(line: Str) -> Bool { line.split(',').all(cell => cell is "" | "\"\"") }
+fn is_empty_row(line: Str) -> Bool {
+  // No line that could hold a payment or a tier is taken for an empty row.
+  claim if result {
+    every byte in line.bytes { byte is ',' | '"' }
+  }
+
+  line.split(',').all(cell => cell is "" | "\"\"")
+}
 
 data PricedRow { payment: Flat<Payment>, earlier_volume: Figure, tier: TierNumber, fee: Fee }
 PricedRow is csv.Csv

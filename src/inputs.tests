@@ -17,6 +17,10 @@ fn schedule_error(rows: Str) -> Text {
   "accepted"
 }
 
+fn line_break_on(line: Int) -> Text {
+  "a cell has a line break (LF or CR) in it, or a quote isn't closed, on line {line}"
+}
+
 test "columns are found by name, and others are ignored" {
   text = "\u{feff}amount,note,cleared_at,merchant,payment_id\r\n"
     + "12.5,hello,2027-01-05T11:00:00.000000001+01:00,\"Acme, Inc.\",007\r\n"
@@ -64,7 +68,7 @@ test "wherever a batch is cut, it's refused unless that's just after a row" {
   var rows: List<List<Str>> = [
     ["payment_id", "merchant", "cleared_at", "amount", "note"],
     ["p10", "acme", "2027-01-04T10:00:00+01:00", "1250.00", ""],
-    ["p20", "\"Acme,\nInc.\"", "2027-01-04T15:00:00Z", "\"400\"", "\"two\r\nlines\""],
+    ["p20", "\"Acme, Inc.\"", "2027-01-04T15:00:00Z", "\"400\"", "\"40\"\" screen\""],
   ]
 
   for edit row in rows { row.swap(last, 4) }
@@ -78,12 +82,43 @@ test "wherever a batch is cut, it's refused unless that's just after a row" {
     part = whole[..size]
     if row_ends.find(size) is some(payment_count) {
       expect parse_batch(part) == all[..payment_count]
-    } else if part.ends_with("\n") {
-      expect batch_error(part).contains("quote")  // This line break is inside a cell.
     } else {
       expect batch_error(part) == "it may be cut off, since a batch must end with a line break"
     }
   }
+}
+
+test "a batch that's cut after a line break inside a cell is refused" {
+  ending = each("\n", "\r\n")
+  expect batch_error("{header}p1,\"Acme,{ending}") == line_break_on(2)
+}
+
+test "empty rows count in line numbers, and the first bad line is the one reported" {
+  start = ",,\n\n{header}\"\"\n,,,,,\n"
+  bad_amount = "1,acme,2027-01-05T10:00:00Z,-1\n"
+  broken = "\"2\n\",acme,2027-01-05T10:00:00Z,1\n"
+  expect batch_error(start + bad_amount + broken) == "amount: must be at least 0, on line 6"
+  expect batch_error(start + broken + bad_amount) == line_break_on(6)
+  expect batch_error(start + "1,acme\n")
+    == "a row has a different number of cells than the header, on line 6"
+  expect batch_error(",,\n\npayment_id,merchant,amount\n")
+    == "cleared_at: there's no column with this name, on line 3"
+  expect batch_error(",,,\n\"\"\n") == "payment_id: there's no column with this name, on line 1"
+}
+
+test "a row with anything in a cell isn't skipped" {
+  row = each(" ", ", ,,", "\"\"\"\",,,", "\",\",,,", "\u{feff}", ",,,,note", "\"", ",,\r,")
+  expect batch_error("{header}{row}\n").contains("on line 2")
+}
+
+test "a quote inside a cell isn't taken for a line break" {
+  expect batch_error("{header}1,40\",2027-01-05T10:00:00Z,1\n2,\"TV,2027-01-05T10:00:00Z,1\n")
+    .starts_with("an unquoted cell contains a quote, on line 2")
+}
+
+test "a line may be of any length" {
+  id = "p".repeat(2 << 20)
+  expect parse_batch("{header}{id},acme,2027-01-05T10:00:00Z,1\n")[0].id == id
 }
 
 // A file is drawn as lines. The first that isn't an empty row is its header.
@@ -141,9 +176,8 @@ fn check_layout(
   }
 
   if broken_lines.first() is some(number) {
-    expect read(text) fails Invalid {
-      reason: "a cell has a line break (LF or CR) in it, or a quote isn't closed, on line {number}",
-    }
+    expected = line_break_on(number)
+    expect read(text) fails Invalid { reason: expected }
   } else if filled_count == 0 {
     expect read(text) fails Invalid { .. }
   } else {

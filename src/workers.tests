@@ -99,7 +99,7 @@ fn batch_of(ids: [Str]) -> Text {
 }
 
 const awkward_names: [Str] = [
-  "Acme", "acme", "Acme, Inc.", "the \"best\"", "two\nlines", "a\r\nb", "=1+1", "007", "7", "café",
+  "Acme", "acme", "Acme, Inc.", "the \"best\"", "a\tb", "=1+1", "007", "7", "café",
   "\\.",
 ]
 
