@@ -336,6 +336,49 @@ test "a wrong command line exits with 2" with scenarios {
   })
 }
 
+test "two --since options don't bill a month again" with scenarios {
+  after_two_nights(() => {
+    write_file("feb.csv", february)
+    batches = "in/mon.csv in/tue.csv feb.csv"
+    expect price_month("2027-01", "--since night2 --out night3-jan {batches}").exit_code == 0
+    expect price_month("2027-02", "--out night3-feb feb.csv").exit_code == 0
+    expect price_into_out("--since night3-jan --since night3-feb {batches}")
+      == failure(2, "--since was given twice (see --help)")
+    expect read_file("out/summary.csv") is none
+  })
+}
+
+test "any option that takes a value is refused if it's given twice" with scenarios {
+  values = Map.of_pairs([
+    ("--tiers", "tiers.csv"),
+    ("--out", "out"),
+    ("--workers", "2"),
+    ("--month", "2027-01"),
+    ("--since", "night1"),
+  ])
+
+  after_two_nights(() => {
+    once = values.map((name, value) => "{name} {value}").join(" ")
+    for name, value in values {
+      for again in ["{name} {value}", "{name}={value}"] {
+        refused = failure(2, "{name} was given twice (see --help)")
+        expect run_command("{once} in/mon.csv {again}") == refused
+        expect run_command("{again} {once} in/mon.csv") == refused
+      }
+    }
+
+    expect read_file("out/summary.csv") is none
+    expect run_command("{once} in/mon.csv").exit_code == 0
+  })
+}
+
+test "--allow-removed may be given twice" with scenarios {
+  after_two_nights(() => {
+    expect price_into_out("--since night2 --allow-removed in/mon.csv --allow-removed")
+      == billed("added 0.00, corrections -24.85, to bill -24.85")
+  })
+}
+
 test "a folder that has files in it is left alone" with scenarios {
   with_tool(() => {
     expect run_command("--tiers tiers.csv --out in in/mon.csv")
