@@ -50,7 +50,8 @@ written unaltered, so a spreadsheet may otherwise run one that starts with `=` a
 the zeros of `007`.
 
 It exits with 1 for an input that's invalid or can't be read, 2 for a wrong command line, and 3 if
-the output can't be saved. NOTES.md has the choices made where the spec is silent.
+the output can't be saved. An option that takes a value can only be given once, even with the same
+value. NOTES.md has the choices made where the spec is silent.
 
 A run holds every payment in memory. Two million payments in 400 batches took 1.1 GB, and 5.8 s with
 one worker or 3.7 s with four. Most of that 3.7 s is the bookkeeper's, which more workers can't share.

@@ -78,7 +78,7 @@ fn main() -> u8 {
   // A script can trust the exit code. It's 0 just when the folder was saved, or for --help.
   claim (result == 0) == (save returned _ or cli.report returned 0)
 
-  options = cli.read<Options>("tier-pricer") catch e { return cli.report(e) }
+  options = cli.read<Options>("tier-pricer", reject_repeats: true) catch e { return cli.report(e) }
   report = price(options) catch e { return report_error(1, e.reason) }
   bill = bill_if_asked(report, options) catch e { return report_error(1, e.reason) }
   refuse_out_in_earlier_run(options) catch e { return cannot_save(e.reason) }
