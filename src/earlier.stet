@@ -7,6 +7,7 @@ import ./months { are_all_in }
 import ./payments { Account, PaymentKey }
 import ./pricing { Priced, Summary, Totals, is_summary_of }
 import ./runs { Run }
+import ./whole_file
 import ./workers { WorkerCount, on_another_core }
 
 // The files are only kept to say where a payment is.
@@ -37,7 +38,7 @@ pub fn read(folder: Path, workers: WorkerCount) -> EarlierRun {
 }
 
 fn read_summary(path: Path) -> List<(Account, Totals)> {
-  text = read_text(path)
+  text = whole_file.read_text(path)
   inputs.parse_summary(text) catch e { fail Invalid { reason: "{path}: {e.reason}" } }
 }
 
@@ -57,16 +58,12 @@ fn read_priced_files(folder: Path, workers: WorkerCount) -> List<SavedFile> {
 }
 
 fn read_priced_file(path: Path) -> SavedFile {
-  text = read_text(path)
+  text = whole_file.read_text(path)
   rows = on_another_core(() => Frozen.of(inputs.parse_priced_file(text))) catch e {
     fail Invalid { reason: "{path}: {e.reason}" }
   }
 
   SavedFile { path: "{path}", rows }
-}
-
-fn read_text(path: Path) -> Text {
-  io.read_text(path) catch e { fail Invalid { reason: "{e.unquoted()}" } }
 }
 
 fn join(files: [SavedFile]) -> Run {

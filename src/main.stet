@@ -17,6 +17,7 @@ import ./months { are_all_in }
 import ./outputs
 import ./runs { Run }
 import ./tiers { Schedule }
+import ./whole_file
 import ./workers { Report, WorkerCount }
 
 // Prices clearing files by each merchant's monthly volume. Give it all of a month's files at once.
@@ -42,9 +43,13 @@ Options is cli.Cli {
   batches as "BATCH"
 }
 
-// Files are only written as part of a whole folder, and only from a finished run's report.
+// Files are only read by the one function that looks for changes. They're only written as part of a
+// whole folder, and only from a finished run's report.
 claim never uses files except [
-  files.read,
+  whole_file.read_text,
+  io.list,
+  io.stat,
+  io.is_within,
   file_trees.save_tree_with,
   file_trees.TreeWriter.add_folder,
   file_trees.TreeWriter.add_file,
@@ -160,9 +165,7 @@ fn read_schedule(file: cli.File) -> Schedule {
   inputs.parse_schedule(text) catch e { fail Invalid { reason: "{file.text()}: {e.reason}" } }
 }
 
-fn read(file: cli.File) -> Text {
-  io.read_text(file.path()) catch e { fail Invalid { reason: "{e.unquoted()}" } }
-}
+fn read(file: cli.File) -> Text { whole_file.read_text(file.path()) }
 
 // A priced file is named after its batch, without the folder, so those names have to differ.
 fn by_name(files: [cli.File]) -> Map<Text, cli.File> {
