@@ -47,6 +47,9 @@ None.
 - Ids and merchants are written unaltered, even if they start with `=`.
 - One bad row or unreadable file stops the whole run, since skipping a payment could change other
   fees. If several batches are bad, the first by name is reported.
+- A file that changes while it's being read refuses the run, even if it was only added to, and isn't
+  read again. That goes for an earlier run's files too. If another file is renamed into its place
+  meanwhile, the run goes on with the one that it had opened.
 - A batch with no final line break is reported as cut off, even if it's empty or its rows have other
   faults. One that isn't UTF-8, as when it's cut inside a character, is reported as that instead.
 - A priced file has its batch's file name, so two batches with one name are refused, even from

@@ -31,6 +31,11 @@ may have been cut off, and is refused. The table of tiers needs none. **A batch 
 a row can't be told from a whole one,** since senders give no count or total. It's priced without its
 lost rows, and with no warning.
 
+**Deliver a file by writing it under another name, and then renaming it into place.** If a file's
+size or modification time changes while it's being read, the run is refused. But **a write that's
+only part done, and shows no change during the read, can't be seen,** so the file would be priced as
+it then stood. A batch or the table may also be a pipe.
+
 The example's second tier is from 1,000.00. Tuesday's file has a payment of 800.00 that cleared
 before both of Monday's. So in tmp/january/priced/mon.csv, p2 crosses the threshold and stays in
 tier 1, and p3 is in tier 2:
@@ -181,6 +186,8 @@ All of the proofs have these limits:
   volume and fees are the sums of those files' rows.
 - The workers only refuse a run if a batch can't be read or parsed, or the bookkeeper reports a
   repeat. They price nothing once it has reported one.
+- Every file, unless it's a pipe or a device, is read through the library's check for a change in its
+  size or modification time, and its text is only used if that passes. That check is only tested.
 - No file is written except as part of one folder, after the pricing has finished.
 - What was left out is only printed after that folder has been saved.
 - Apart from `--help`, the command exits with 0 just when the save of that folder has succeeded.
@@ -221,11 +228,14 @@ that the bookkeeper works out from its books. If it doesn't, the run panics and 
 - Reading CSV: that each cell goes to the right field and becomes the right id, amount or percent,
   and a bad one is refused. That a line break inside a cell is refused, with the right line number,
   and that just the empty rows are skipped.
+- That a batch or a table that's rewritten during a run is priced as one version or refused, and that
+  a pipe works as either. test/replaced.py overwrites a batch in the middle of a real read.
 - That the workers' calls and the bookkeeper's replies are delivered faithfully. Calls made at the
   same time are compared with a model that takes them one by one.
 - That a valid run finishes, and passes its own check.
 - That the command gives the workers the files, tiers and month that it was asked for, saves each
-  text under the right name, and has the right message and exit code for each failure.
+  text under the right name, and has the right message and exit code for each failure, including an
+  option that's given twice.
 - That only YYYY-MM is taken as a month, that a repeat with both copies in a month that's left out is
   refused, and that the counts are printed, before the bill's total.
 - That the saved files are the same, byte for byte, for any split, order and number of workers.

@@ -4,6 +4,7 @@ import server/scenarios {
   write_file,
 }
 import shlex
+import sim
 
 const tier_table = """
   from_volume,percent,fixed_fee
@@ -765,5 +766,44 @@ test "a month that isn't YYYY-MM is a wrong command line" with scenarios {
       expect price_month(shlex.quote(month), "--out out in/mon.csv")
         == failure(2, "--month must be a year and month, such as 2026-01 (see --help)")
     }
+  })
+}
+
+// The run is paused before each of its file operations in turn, and the file is rewritten then.
+// test/replaced.py does it in the middle of a real read.
+test "a batch or a table that changes during a run is priced as one version, or refused"
+    with scenarios {
+  (path, before, after, new_totals) = each(
+    ("in/mon.csv", monday, monday.replace("00.00", "01.00"), "2,502.00,15.16"),
+    ("in/mon.csv", monday, monday.replace("00.00", "0"), "2,50.00,2.05"),
+    ("in/mon.csv", monday, monday + "p5,acme,2027-01-05T10:00:00Z,100\n", "3,600.00,18.30"),
+    ("tiers.csv", tier_table, tier_table.replace("2.9", "2.8"), "2,500.00,14.60"),
+    ("tiers.csv", tier_table, tier_table.replace("0.30", "1.300"), "2,500.00,17.10"),
+  )
+
+  with_tool(() => {
+    var outcomes = List<Text>(), operation = 0
+    loop {
+      operation += 1
+      write_file(path, before)
+      (run, rewrite) = sim.pause_at_file_operation(
+        operation,
+        1m,
+        () => run_command("--tiers tiers.csv --out out{operation} in/mon.csv"),
+        _ => write_file(path, after),
+      )
+
+      if rewrite is none { break }
+      if read_file("out{operation}/summary.csv") is some(summary) {
+        expect run == CommandResult {}
+        outcomes.push(summary.trim_prefix("{summary_header}acme,2027-01,").trim_end())
+      } else {
+        expect run == failure(1, "{path}: it changed while it was being read")
+        outcomes.push("refused")
+      }
+    }
+
+    outcomes.dedup()
+    expect outcomes == [new_totals, "refused", "2,500.00,15.10"]
   })
 }
