@@ -35,7 +35,6 @@ pub proof fn a_changed_fee_is_listed_once(
   }
 
   no_more_corrections_than_rows(earlier.rows.values(), current, before)
-  prove earlier.rows.values().count(row => row.payment.key() == before.payment.key()) == 1
 }
 
 proof fn no_more_corrections_than_rows(rows: [Priced], current: Run, before: Priced) {

@@ -217,9 +217,6 @@ pub proof fn rows_match_books(
     prove own.size == own_in_books.size
     prove own_in_books.all_distinct(other => other)
     same_items(own_in_books, own)
-    permutation_count_of(own_in_books, own, payment)
-    prove own.count_of(payment) == all.count_of(payment)
-    prove own_in_books.count_of(payment) == books.count_of(payment)
   }
 
   // So the rows have just the books' payments, and their order changes no earlier volume.

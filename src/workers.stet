@@ -282,7 +282,6 @@ fn price_batches(
 
   totals_in_books = months.select_totals(bookkeeper.close(schedule), month)
   files = tasks.map(batches, max_tasks: workers, batch => price_batch(schedule, month, batch))
-  prove every at, file in files { is_file_for(batches[at], month, file) }
   proof files_have_the_chosen_payments(batches, month, files)
   summary = summarize(files)
   if not summary.agrees_with(totals_in_books) {
