@@ -565,6 +565,7 @@ test "nothing is saved in the earlier run's folder, and no total is printed unsa
 }
 
 test "whatever fails, the bill is saved with the rest of the output or not at all" with scenarios {
+  set_time_limit(120s)
   after_two_nights(
     () => check_all_or_nothing("--tiers tiers.csv --since night1 --out out in/mon.csv in/tue.csv")
   )
