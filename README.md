@@ -36,6 +36,9 @@ size or modification time changes while it's being read, the run is refused. But
 only part done, and shows no change during the read, can't be seen,** so the file would be priced as
 it then stood. A batch or the table may also be a pipe.
 
+One bad row, unreadable file or repeated payment stops the whole run, since skipping a payment could
+change other fees. A payment is known by its merchant and its id.
+
 The example's second tier is from 1,000.00. Tuesday's file has a payment of 800.00 that cleared
 before both of Monday's. So in tmp/january/priced/mon.csv, p2 crosses the threshold and stays in
 tier 1, and p3 is in tier 2:
