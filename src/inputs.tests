@@ -29,6 +29,34 @@ test "columns are found by name, and others are ignored" {
   expect parse_batch(header).is_empty()
 }
 
+test "two ignored columns can't share a name, unless it's empty" {
+  expect batch_error("note,note,{header}") == "two columns have the same name, on line 1"
+  expect batch_error(",,{header}") == "accepted"
+}
+
+test "a missing column's message names the columns that weren't used" {
+  missing = "payment_id: there's no column with this name"
+  expect batch_error(",,\nid,merchant,cleared_at,amount\n")
+    == "{missing} (no field matches 'id'), on line 2"
+  expect batch_error("a,b,c,d,amount\n")
+    == "{missing} (no field matches 'a' or 'b' or 'c' or some more), on line 1"
+}
+
+test "only a byte-order mark that starts the file is dropped" {
+  mark = "\u{feff}"
+  (above, line) = each((mark, 1), ("\n", 2))
+  expect batch_error("{above}{mark}{header}")
+    == "payment_id: there's no column with this name (no field matches '{mark}payment_id'), "
+      + "on line {line}"
+  expect batch_error("{above}{mark}\"note\",{header}")
+    .starts_with("an unquoted cell contains a quote, on line {line}")
+}
+
+test "an amount may have a sign, a bare point, further zeros or spaces around it" {
+  (written, cents) = each(("5.", 500), (".5", 50), ("+5", 500), (" 5 ", 500), ("1.250", 125))
+  expect parse_batch("{header}1,acme,2027-01-05T10:00:00Z,{written}\n")[0].amount.units == cents
+}
+
 test "a bad payment is refused, with its line and column" {
   expect batch_error("\n") == "payment_id: there's no column with this name, on line 1"
   expect batch_error("payment_id,merchant,amount\n")

@@ -808,3 +808,89 @@ test "a batch or a table that changes during a run is priced as one version, or 
     expect outcomes == [new_totals, "refused", "2,500.00,15.10"]
   })
 }
+
+fn write_empty_earlier_run() {
+  write_file("old/summary.csv", summary_header)
+  write_file("old/priced/none.csv", priced_header)
+}
+
+test "a tie across batches goes by id as text, and a payment of 0.00 pays the fixed part"
+    with scenarios {
+  with_tool(() => {
+    write_empty_earlier_run()
+    write_file(
+      "a.csv",
+      batch_header + "9,acme,2027-01-05T10:00:00Z,100.20\n9,bolt,2027-01-05T10:00:00Z,0.00\n",
+    )
+    write_file("b.csv", batch_header + "10,acme,2027-01-05T11:00:00+01:00,1000.00\n")
+    expect price_into_out("--since old a.csv b.csv")
+      == billed("added 32.41, corrections 0.00, to bill 32.41")
+    expect read_file("out/summary.csv")
+      == summary_header + "acme,2027-01,2,1100.20,32.11\nbolt,2027-01,1,0.00,0.30\n"
+
+    expect run_command("--tiers tiers.csv --since out --out out/next a.csv b.csv")
+      == failure(3, "can't save the output: out/next: it's in the earlier run's folder")
+    expect read_file("out/next/summary.csv") is none
+  })
+}
+
+test "a spreadsheet's export is priced, with its unnamed columns and loose amounts" with scenarios {
+  with_tool(() => {
+    write_empty_earlier_run()
+    write_file(
+      "sheet.csv",
+      "\u{feff},,,,,\r\namount,cleared_at,merchant,payment_id,,\r\n"
+        + "1.250,2027-01-04T10:00:00Z,acme,p1,,\r\n +5. ,2027-01-04T11:00:00Z,acme,p2,,\r\n",
+    )
+    expect price_into_out("--since old sheet.csv")
+      == billed("added 0.79, corrections 0.00, to bill 0.79")
+    expect read_file("out/summary.csv") == summary_header + "acme,2027-01,2,6.25,0.79\n"
+  })
+}
+
+test "a payment that's in two months is refused, though --month would price just one"
+    with scenarios {
+  with_tool(() => {
+    write_file("jan.csv", batch_header + "p1,acme,2027-01-31T23:00:00Z,100.00\n")
+    write_file("feb.csv", batch_header + "p1,acme,2027-02-01T01:00:00Z,100.00\n")
+    expect price_month("2027-02", "--out out jan.csv feb.csv")
+      == failure(1, "payment p1 of acme appears more than once, in feb.csv, jan.csv")
+    expect read_file("out/summary.csv") is none
+  })
+}
+
+test "an earlier run that has a payment twice is refused, though its summary adds up"
+    with scenarios {
+  with_tool(() => {
+    row = "p1,acme,2027-01-03T11:00:00Z,800.00"
+    write_file("mon.csv", "{batch_header}{row}\n")
+    write_file("old/summary.csv", summary_header + "acme,2027-01,2,1600.00,47.00\n")
+    write_file("old/priced/a.csv", "{priced_header}{row},0.00,1,23.50\n")
+    write_file("old/priced/b.csv", "{priced_header}{row},0.00,1,23.50\n")
+    expect price_into_out("--since old mon.csv") == failure(
+      1,
+      "payment p1 of acme appears more than once, in old/priced/a.csv, old/priced/b.csv",
+    )
+    expect read_file("out/summary.csv") is none
+  })
+}
+
+test "two batches with one name, a missing column or a rising fee refuses the run" with scenarios {
+  with_tool(() => {
+    write_file("east/mon.csv", batch_header + "p1,acme,2027-01-03T11:00:00Z,800.00\n")
+    write_file("west/mon.csv", batch_header + "p4,bolt,2027-01-05T09:00:00Z,50.00\n")
+    expect price_into_out("east/mon.csv west/mon.csv")
+      == failure(1, "two batches are named mon.csv")
+
+    write_file("mon.csv", ",,\n\npayment_id,merchant,amount\np1,acme,800.00\n")
+    expect price_into_out("mon.csv")
+      == failure(1, "mon.csv: cleared_at: there's no column with this name, on line 3")
+
+    write_file("tiers.csv", "from_volume,percent,fixed_fee\n0,2.9,0.30\n1000,2.5,0.31\n")
+    expect price_into_out("east/mon.csv") == failure(
+      1,
+      "tiers.csv: a tier can't have a higher percent or fixed fee than the one before",
+    )
+    expect read_file("out/summary.csv") is none
+  })
+}
