@@ -2,10 +2,11 @@
 import io
 import tasks
 import time { YearMonth }
-import ./inputs { Invalid }
+import ./inputs
 import ./months { are_all_in }
 import ./payments { Account, PaymentKey }
 import ./pricing { Priced, Summary, Totals, is_summary_of }
+import ./refusals { Refusal }
 import ./runs { Run }
 import ./whole_file
 import ./workers { WorkerCount, on_another_core }
@@ -18,7 +19,7 @@ pub type EarlierRun { pub readonly run: Run, files: List<SavedFile> }
 spec fn rows_of(files: [SavedFile]) -> [Priced] { files.flat_map(file => file.rows.value) }
 
 type SavedFile { path: Text, rows: Frozen<List<Priced>> }
-type Reading = parsed(SavedFile) | refused(Invalid)
+type Reading = parsed(SavedFile) | refused(Refusal)
 
 pub fn read(folder: Path, workers: WorkerCount) -> EarlierRun {
   // The summary that was read gives exactly the totals of the rows.
@@ -31,7 +32,7 @@ pub fn read(folder: Path, workers: WorkerCount) -> EarlierRun {
   files = read_priced_files("{folder}/priced", workers)
   run = join(files)
   if not is_summary_right(summary, run) {
-    fail Invalid { reason: "{summary_path}: the summary doesn't match the priced files' rows" }
+    fail Refusal { reason: "{summary_path}: the summary doesn't match the priced files' rows" }
   }
 
   EarlierRun { run, files }
@@ -39,11 +40,11 @@ pub fn read(folder: Path, workers: WorkerCount) -> EarlierRun {
 
 fn read_summary(path: Path) -> List<(Account, Totals)> {
   text = whole_file.read_text(path)
-  inputs.parse_summary(text) catch e { fail Invalid { reason: "{path}: {e.reason}" } }
+  inputs.parse_summary(text) catch e { fail e.at("{path}") }
 }
 
 fn read_priced_files(folder: Path, workers: WorkerCount) -> List<SavedFile> {
-  entries = io.list(folder) catch e { fail Invalid { reason: "{e.unquoted()}" } }
+  entries = io.list(folder) catch e { fail Refusal.of_io(e) }
   names = entries.filter(entry => entry.stat.kind is :file | :link).map(entry => entry.name)
 
   // As with batches, each worker returns its failure, so that the first by name is reported.
@@ -53,14 +54,14 @@ fn read_priced_files(folder: Path, workers: WorkerCount) -> List<SavedFile> {
 
   readings.map(reading => match reading {
     :parsed(file) => file
-    :refused(invalid) => fail invalid
+    :refused(refusal) => fail refusal
   })
 }
 
 fn read_priced_file(path: Path) -> SavedFile {
   text = whole_file.read_text(path)
   rows = on_another_core(() => Frozen.of(inputs.parse_priced_file(text))) catch e {
-    fail Invalid { reason: "{path}: {e.reason}" }
+    fail e.at("{path}")
   }
 
   SavedFile { path: "{path}", rows }
@@ -83,7 +84,7 @@ fn join(files: [SavedFile]) -> Run {
   }
 
   key = repeats.min() else return run
-  fail Invalid {
+  fail Refusal {
     reason: "payment {key.id} of {key.merchant} appears more than once, in {places_of(key, files)}",
   }
 }
@@ -122,7 +123,7 @@ pub fn EarlierRun.refuse_other_months(self, chosen: YearMonth?) {
   month = chosen else return
   others = @run.rows.map((_, row) => row.payment.month()).filter(each => each != month)
   oldest = others.min() else return
-  fail Invalid {
+  fail Refusal {
     reason: "the earlier run has payments from {oldest}, "
       + "so a run for just {month} can't be billed against it",
   }
@@ -135,7 +136,7 @@ pub fn EarlierRun.refuse_missing(self, current: Run) {
   missing = @run.rows.filter_map((key, _) => if current.rows.has(key) { none } else { key })
   first = missing.min() else return
   noun = if missing.size == 1 { "payment" } else { "payments" }
-  fail Invalid {
+  fail Refusal {
     reason: "this run is missing {missing.size} earlier {noun}, "
       + "starting with {first.id} of {first.merchant} in {places_of(first, @files)} "
       + "(to credit what's missing, give --allow-removed)",

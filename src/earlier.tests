@@ -106,7 +106,7 @@ test "missing payments are counted, and the first by merchant and id is named" {
   earlier = read("old", 2)
   earlier.refuse_missing(earlier.run)
   advice = "(to credit what's missing, give --allow-removed)"
-  expect earlier.refuse_missing(Run()) fails Invalid {
+  expect earlier.refuse_missing(Run()) fails Refusal {
     reason: "this run is missing 4 earlier payments, starting with p1 of acme in old/priced/tue.csv "
       + advice,
   }
@@ -114,7 +114,7 @@ test "missing payments are counted, and the first by merchant and id is named" {
   // p1 has only moved to another month.
   moved = p1.replace("2027-01", "2027-02")
   current = run_of(inputs.parse_priced_file(priced_header + moved + p2 + a4))
-  expect earlier.refuse_missing(current) fails Invalid {
+  expect earlier.refuse_missing(current) fails Refusal {
     reason: "this run is missing 1 earlier payment, starting with p3 of acme in old/priced/mon.csv "
       + advice,
   }
@@ -124,7 +124,7 @@ test "a large count of missing payments is written in plain digits" {
   rows = List.filled_by(1200, at => "{at},bolt,2027-01-05T09:00:00Z,0.00,0.00,1,0.00\n")
   put("priced/mon.csv", priced_header + rows.join(""))
   put("summary.csv", summary_header + "bolt,2027-01,1200,0.00,0.00\n")
-  expect read("old", 1).refuse_missing(Run()) fails Invalid {
+  expect read("old", 1).refuse_missing(Run()) fails Refusal {
     reason: "this run is missing 1200 earlier payments, starting with 0 of bolt in "
       + "old/priced/mon.csv (to credit what's missing, give --allow-removed)",
   }

@@ -5,15 +5,13 @@ import system
 import ./money { Figure }
 import ./payments { Account, Payment }
 import ./pricing { Priced, Totals }
+import ./refusals { Refusal }
 import ./tiers { Schedule, Tier }
-
-// Says what's wrong with a file's contents, for the user.
-pub data Invalid { reason: Text }
 
 pub fn parse_schedule(text: Str) -> Schedule {
   claim if succeeds { has_a_line_for_each(result.tiers.size, text) }
 
-  Schedule(parse_lines<Tier>(text)) catch tiers.Flaw(flaw) { fail Invalid { reason: flaw.message } }
+  Schedule(parse_lines<Tier>(text)) catch tiers.Flaw(flaw) { fail Refusal { reason: flaw.message } }
 }
 
 pub fn parse_batch(text: Str) -> List<Payment> {
@@ -23,7 +21,7 @@ pub fn parse_batch(text: Str) -> List<Payment> {
 
   // What's left of a row can still be valid CSV, as when 1250.00 is cut to 12.
   if not text.ends_with("\n") {
-    fail Invalid { reason: "it may be cut off, since a batch must end with a line break" }
+    fail Refusal { reason: "it may be cut off, since a batch must end with a line break" }
   }
 
   parse_lines<Payment>(text)
@@ -48,7 +46,7 @@ fn parse_lines<Row: csv.Csv + Owned>(text: Str) -> List<Row> {
 
     add_whole_row(edit reader, line, at + 1)
     if has_header {
-      rows.push(reader.decode<Row>() catch e { fail Invalid { reason: "{e}" } })
+      rows.push(reader.decode<Row>() catch e { fail Refusal { reason: "{e}" } })
     } else {
       check_columns<Row>(line, at)
       has_header = true
@@ -63,14 +61,14 @@ fn parse_lines<Row: csv.Csv + Owned>(text: Str) -> List<Row> {
 fn add_whole_row(edit reader: csv.LineReader, line: Str, line_number: Size) {
   outcome = reader.add_line(line)
   if reader.is_mid_row() or line.has('\r') {
-    fail Invalid {
+    fail Refusal {
       reason: "a cell has a line break (LF or CR) in it, or a quote isn't closed, "
         + "on line {line_number}",
     }
   }
 
   if outcome is :invalid(kind) {
-    fail Invalid { reason: "{csv.ParseError { line: line_number, kind }}" }
+    fail Refusal { reason: "{csv.ParseError { line: line_number, kind }}" }
   }
 }
 
@@ -129,12 +127,12 @@ pub fn parse_summary(text: Str) -> List<(Account, Totals)> {
 
 fn parse_saved_rows<Row: csv.Csv + Owned>(text: Str) -> List<Row> {
   if not text.ends_with("\n") {
-    fail Invalid { reason: "it may be cut off, since it doesn't end with a line break" }
+    fail Refusal { reason: "it may be cut off, since it doesn't end with a line break" }
   }
 
   parse_rows<Row>(text)
 }
 
 fn parse_rows<Row: csv.Csv + Owned>(text: Str) -> List<Row> {
-  csv.decode<Row>(text, ',') catch e { fail Invalid { reason: "{e}" } }
+  csv.decode<Row>(text, ',') catch e { fail Refusal { reason: "{e}" } }
 }

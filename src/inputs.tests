@@ -176,7 +176,7 @@ fn check_layout(
   layout: Layout,
   columns: Str,
   row: fn(Int) -> Text,
-  read: fn(Str) -> List<Int> fails Invalid,
+  read: fn(Str) -> List<Int> fails Refusal,
 ) {
   var text = Text(if layout.has_mark { "\u{feff}" } else { "" })
   var filled_count = 0, broken_lines = List<Int>()
@@ -205,9 +205,9 @@ fn check_layout(
 
   if broken_lines.first() is some(number) {
     expected = line_break_on(number)
-    expect read(text) fails Invalid { reason: expected }
+    expect read(text) fails Refusal { reason: expected }
   } else if filled_count == 0 {
-    expect read(text) fails Invalid { .. }
+    expect read(text) fails Refusal { .. }
   } else {
     expect read(text) == List.filled_by(filled_count - 1, at => at)
   }

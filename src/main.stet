@@ -12,9 +12,10 @@ import time { YearMonth }
 import ./bill_rules
 import ./billing { Bill, is_bill_for, is_only_for }
 import ./earlier
-import ./inputs { Invalid }
+import ./inputs
 import ./months { are_all_in }
 import ./outputs
+import ./refusals { Refusal }
 import ./runs { Run }
 import ./tiers { Schedule }
 import ./whole_file
@@ -134,9 +135,7 @@ fn bill_if_asked(report: Report, options: Options) -> Bill? {
 
   folder = try options.since
   before = earlier.read(folder.path(), options.worker_count())
-  before.refuse_other_months(options.month) catch e {
-    fail Invalid { reason: "{folder.text()}: {e.reason}" }
-  }
+  before.refuse_other_months(options.month) catch e { fail e.at(folder.text()) }
 
   current = run_of(report)
   if not options.allow_removed { before.refuse_missing(current) }
@@ -162,7 +161,7 @@ fn run_of(report: Report) -> Run {
 
 fn read_schedule(file: cli.File) -> Schedule {
   text = read(file)
-  inputs.parse_schedule(text) catch e { fail Invalid { reason: "{file.text()}: {e.reason}" } }
+  inputs.parse_schedule(text) catch e { fail e.at(file.text()) }
 }
 
 fn read(file: cli.File) -> Text { whole_file.read_text(file.path()) }
@@ -182,7 +181,7 @@ fn by_name(files: [cli.File]) -> Map<Text, cli.File> {
     if named.get(name) is some(first) {
       // Renaming wouldn't help if neither is a file. Reading the first fails with the real reason.
       if name.is_empty() or (is_folder(first) and is_folder(file)) { _ = read(first) }
-      fail Invalid { reason: "two batches are named {name}" }
+      fail Refusal { reason: "two batches are named {name}" }
     }
 
     named[name] = file
@@ -200,12 +199,9 @@ fn is_folder(file: cli.File) -> Bool {
 // The earlier run's folder is the record of what was billed, so nothing is added to it.
 fn refuse_out_in_earlier_run(options: Options) {
   folder = options.since else return
-  is_inside = io.is_within(options.out.path(), folder.path()) catch e {
-    fail Invalid { reason: "{e.unquoted()}" }
-  }
-
+  is_inside = io.is_within(options.out.path(), folder.path()) catch e { fail Refusal.of_io(e) }
   if is_inside {
-    fail Invalid { reason: "{options.out.text()}: it's in the earlier run's folder" }
+    fail Refusal { reason: "{options.out.text()}: it's in the earlier run's folder" }
   }
 }
 

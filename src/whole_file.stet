@@ -1,6 +1,6 @@
 // Reads the whole of a file that someone else may be writing.
 import io
-import ./inputs { Invalid }
+import ./refusals { Refusal }
 
 pub fn read_text(path: Path) -> Text {
   claim never uses files except [files.read]
@@ -13,10 +13,10 @@ pub fn read_text(path: Path) -> Text {
 
   read_unchanged(path) catch e {
     if e.reason is :changed {
-      fail Invalid { reason: "{path}: it changed while it was being read" }
+      fail Refusal { reason: "{path}: it changed while it was being read" }
     }
 
-    fail Invalid { reason: "{e.unquoted()}" }
+    fail Refusal.of_io(e)
   }
 }
 

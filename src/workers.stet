@@ -11,12 +11,13 @@ import tasks
 import time { YearMonth }
 import server/mailbox
 import ./bookkeeper { Bookkeeper, Ledger }
-import ./inputs { Invalid }
+import ./inputs
 import ./money { Cents }
 import ./months { are_left_out, chosen_of }
 import ./outputs
 import ./payments { Account, Payment, PaymentKey }
 import ./pricing { Priced, Summary, Totals, is_summary_of }
+import ./refusals { Refusal }
 import ./rules { has_one_month_each, is_priced_against, is_right_answer, payments_in }
 import ./tiers { Schedule, fee_after, tier_after }
 
@@ -51,7 +52,7 @@ pub spec fn payments_of(files: [PricedFile]) -> [Payment] { files.flat_map(file 
 
 // `repeats` has the payments that the bookkeeper had already seen.
 type Batch { name: Text, payments: Frozen<List<Payment>>, repeats: List<PaymentKey> }
-type Reading = recorded(Batch) | refused(Invalid)
+type Reading = recorded(Batch) | refused(Refusal)
 
 spec fn joined(batches: [Batch]) -> [Payment] { batches.flat_map(batch => batch.payments.value) }
 
@@ -62,7 +63,7 @@ pub fn price_all(
   month: YearMonth?,
   names: [Text],
   workers: WorkerCount,
-  read_batch: concurrent fn(Str) -> Text fails Invalid,
+  read_batch: concurrent fn(Str) -> Text fails Refusal,
 ) -> Report {
   // Each batch has one priced file, whose rows are the chosen payments of those read, in order.
   claim if succeeds { result.batches.map(file => file.name) == names.sorted() }
@@ -105,7 +106,7 @@ fn make_both_passes(
   month: YearMonth?,
   names: [Text],
   workers: WorkerCount,
-  read_batch: concurrent fn(Str) -> Text fails Invalid,
+  read_batch: concurrent fn(Str) -> Text fails Refusal,
 ) -> Report {
   claim every ledger: Ledger {
     if succeeds and ledger.took_the_calls() { is_right_answer(rows_of(result.batches), schedule) }
@@ -180,14 +181,14 @@ spec fn had_repeat() -> Bool {
 }
 
 // A claim can't ask about the calls of a parameter, so each one goes through here.
-fn read(name: Str, read_batch: concurrent fn(Str) -> Text fails Invalid) -> Text {
+fn read(name: Str, read_batch: concurrent fn(Str) -> Text fails Refusal) -> Text {
   read_batch(name)
 }
 
 fn record_batches(
   names: [Text],
   workers: WorkerCount,
-  read_batch: concurrent fn(Str) -> Text fails Invalid,
+  read_batch: concurrent fn(Str) -> Text fails Refusal,
 ) -> List<Batch> {
   claim if succeeds {
     result.size == names.size and every at, batch in result { batch.name == names[at] }
@@ -226,7 +227,7 @@ fn record_batches(
 
   readings.map(reading => match reading {
     :recorded(batch) => batch
-    :refused(invalid) => fail invalid
+    :refused(refusal) => fail refusal
   })
 }
 
@@ -247,9 +248,7 @@ fn record_batch(name: Str, text: Str) -> Batch {
 
   claim if fails { is_invalid_batch(text) }
 
-  payments = on_another_core(() => Frozen.of(inputs.parse_batch(text))) catch e {
-    fail Invalid { reason: "{name}: {e.reason}" }
-  }
+  payments = on_another_core(() => Frozen.of(inputs.parse_batch(text))) catch e { fail e.at(name) }
 
   Batch { name, payments, repeats: bookkeeper.record(payments) }
 }
@@ -262,7 +261,7 @@ fn refuse_repeats(batches: [Batch]) {
   key = batches.flat_map(batch => batch.repeats).min() else return
   holders = batches.filter(batch => batch.payments.value.any(payment => payment.key() == key))
   places = holders.map(batch => batch.name).join(", ")
-  fail Invalid { reason: "payment {key.id} of {key.merchant} appears more than once, in {places}" }
+  fail Refusal { reason: "payment {key.id} of {key.merchant} appears more than once, in {places}" }
 }
 
 fn price_batches(

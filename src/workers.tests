@@ -150,14 +150,14 @@ test "a repeated payment is refused in the same words, whichever worker meets it
 
   workers = each(1, 3)
   simulate(only: [], () => {
-    expect run(files, workers) fails Invalid {
+    expect run(files, workers) fails Refusal {
       reason: "payment 7 of acme appears more than once, in a, c",
     }
   })
 }
 
 test "a payment that's twice in one batch is refused" {
-  expect run(Map.of_pairs([(Text("a"), batch_of(["7", "7"]))]), 1) fails Invalid {
+  expect run(Map.of_pairs([(Text("a"), batch_of(["7", "7"]))]), 1) fails Refusal {
     reason: "payment 7 of acme appears more than once, in a",
   }
 }
@@ -168,7 +168,7 @@ test "a repeat is refused, even if one copy or both would be left out" {
     (Text("b"), batch_header + "7,acme,2027-02-05T10:00:00Z,1\n"),
   ])
 
-  expect run(files, 2, month_named(each("2027-01", "2027-02", "2027-03"))) fails Invalid {
+  expect run(files, 2, month_named(each("2027-01", "2027-02", "2027-03"))) fails Refusal {
     reason: "payment 7 of acme appears more than once, in a, b",
   }
 }
@@ -182,7 +182,7 @@ test "of two bad batches, the first by name is reported" {
 
   workers = each(1, 3)
   simulate(only: [], () => {
-    expect run(files, workers) fails Invalid { reason: "b: amount: must be at least 0, on line 2" }
+    expect run(files, workers) fails Refusal { reason: "b: amount: must be at least 0, on line 2" }
   })
 }
 
