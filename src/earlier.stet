@@ -1,15 +1,14 @@
 // Reads the folder that an earlier run saved, and refuses it if it's damaged.
 import io
-import tasks
 import time { YearMonth }
 import ./inputs
 import ./months { are_all_in }
 import ./payments { Account, PaymentKey }
+import ./pool { WorkerCount, on_another_core }
 import ./pricing { Priced, Summary, Totals, is_summary_of }
 import ./refusals { Refusal }
 import ./runs { Run }
 import ./whole_file
-import ./workers { WorkerCount, on_another_core }
 
 // The files are only kept to say where a payment is.
 pub type EarlierRun { pub readonly run: Run, files: List<SavedFile> }
@@ -19,7 +18,6 @@ pub type EarlierRun { pub readonly run: Run, files: List<SavedFile> }
 spec fn rows_of(files: [SavedFile]) -> [Priced] { files.flat_map(file => file.rows.value) }
 
 type SavedFile { path: Text, rows: Frozen<List<Priced>> }
-type Reading = parsed(SavedFile) | refused(Refusal)
 
 pub fn read(folder: Path, workers: WorkerCount) -> EarlierRun {
   // The summary that was read gives exactly the totals of the rows.
@@ -46,16 +44,7 @@ fn read_summary(path: Path) -> List<(Account, Totals)> {
 fn read_priced_files(folder: Path, workers: WorkerCount) -> List<SavedFile> {
   entries = io.list(folder) catch e { fail Refusal.of_io(e) }
   names = entries.filter(entry => entry.stat.kind is :file | :link).map(entry => entry.name)
-
-  // As with batches, each worker returns its failure, so that the first by name is reported.
-  readings = tasks.map(names, max_tasks: workers, name => {
-    Reading.parsed(read_priced_file("{folder}/{name}")) catch e { :refused(e) }
-  })
-
-  readings.map(reading => match reading {
-    :parsed(file) => file
-    :refused(refusal) => fail refusal
-  })
+  pool.results(pool.try_each(names, workers, name => read_priced_file("{folder}/{name}")))
 }
 
 fn read_priced_file(path: Path) -> SavedFile {

@@ -15,11 +15,12 @@ import ./earlier
 import ./inputs
 import ./months { are_all_in }
 import ./outputs
+import ./pool { WorkerCount }
 import ./refusals { Refusal }
 import ./runs { Run }
 import ./tiers { Schedule }
 import ./whole_file
-import ./workers { Report, WorkerCount }
+import ./workers { Report }
 
 // Prices clearing files by each merchant's monthly volume. Give it all of a month's files at once.
 data Options {

@@ -6,7 +6,6 @@
 //
 // If only one month is priced, the first pass still records every payment. That finds a repeat
 // across months, which each month's run would otherwise charge.
-import cores
 import tasks
 import time { YearMonth }
 import server/mailbox
@@ -16,12 +15,11 @@ import ./money { Cents }
 import ./months { are_left_out, chosen_of }
 import ./outputs
 import ./payments { Account, Payment, PaymentKey }
+import ./pool { WorkerCount, on_another_core }
 import ./pricing { Priced, Summary, Totals, is_summary_of }
 import ./refusals { Refusal }
 import ./rules { has_one_month_each, is_priced_against, is_right_answer, payments_in }
 import ./tiers { Schedule, fee_after, tier_after }
-
-pub type WorkerCount = Int where it >= 1
 
 // The text of each file that a run writes, and the rows that it was written from.
 pub type Report {
@@ -52,7 +50,6 @@ pub spec fn payments_of(files: [PricedFile]) -> [Payment] { files.flat_map(file 
 
 // `repeats` has the payments that the bookkeeper had already seen.
 type Batch { name: Text, payments: Frozen<List<Payment>>, repeats: List<PaymentKey> }
-type Reading = recorded(Batch) | refused(Refusal)
 
 spec fn joined(batches: [Batch]) -> [Payment] { batches.flat_map(batch => batch.payments.value) }
 
@@ -211,24 +208,14 @@ fn record_batches(
     }
   }
 
-  // A worker that failed would cancel the others, and then timing would decide which of two bad
-  // files gets reported. So each returns its failure, and the first by name is the one.
-  readings = tasks.map(names, max_tasks: workers, name => {
-    Reading.recorded(record_batch(name, read(name, read_batch))) catch e { :refused(e) }
-  })
-
+  outcomes = pool.try_each(names, workers, name => record_batch(name, read(name, read_batch)))
   prove every bookkeeper.call(request) returned _ {
-    any reading in readings {
-      reading is :recorded(batch)
-        and request is :record(sent)
-        and batch.payments.value == sent.value
+    any outcome in outcomes {
+      outcome is :done(batch) and request is :record(sent) and batch.payments.value == sent.value
     }
   }
 
-  readings.map(reading => match reading {
-    :recorded(batch) => batch
-    :refused(refusal) => fail refusal
-  })
+  pool.results(outcomes)
 }
 
 fn record_batch(name: Str, text: Str) -> Batch {
@@ -410,10 +397,4 @@ fn count_left_out(batches: [Batch], month: YearMonth?) -> Map<YearMonth, Int> {
   }
 
   counts
-}
-
-// Tasks share one core, so a worker does its heavy work elsewhere, and leaves this core to the
-// bookkeeper.
-pub inline fn on_another_core<R: Copy + Owned, E: Copy>(work: pure fn() -> R fails E) -> R fails E {
-  cores.compute(work) else panic("nothing cancels a worker")
 }
