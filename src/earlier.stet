@@ -4,8 +4,9 @@ import time { YearMonth }
 import ./inputs
 import ./months { are_all_in }
 import ./payments { Account, PaymentKey }
+import ./places { Place }
 import ./pool { WorkerCount, on_another_core }
-import ./pricing { Priced, Summary, Totals, is_summary_of }
+import ./pricing { HasRows, Priced, Summary, Totals, is_summary_of, rows_of }
 import ./refusals { Refusal }
 import ./runs { Run }
 import ./whole_file
@@ -15,21 +16,33 @@ pub type EarlierRun { pub readonly run: Run, files: List<SavedFile> }
   // The run has each row of the files, and no payment twice.
   claim @run.rows.values() == rows_of(@files)
 
-spec fn rows_of(files: [SavedFile]) -> [Priced] { files.flat_map(file => file.rows.value) }
-
 type SavedFile { path: Text, rows: Frozen<List<Priced>> }
+
+SavedFile is HasRows {
+  fn priced(self) -> [Priced] {
+    claim result == @rows.value
+
+    @rows.value
+  }
+}
+
+SavedFile is Place {
+  fn label(self) -> Text { @path }
+  fn has(self, key: PaymentKey) -> Bool { @rows.value.any(row => row.payment.key() == key) }
+}
 
 pub fn read(folder: Path, workers: WorkerCount) -> EarlierRun {
   // The summary that was read gives exactly the totals of the rows.
   claim if succeeds {
-    any read_summary(_) returned summary { gives_totals_of(summary, result.run) }
+    any read_summary(_) returned summary { gives_totals_of(summary, result.run.rows.values()) }
   }
 
   summary_path: Path = "{folder}/summary.csv"
   summary = read_summary(summary_path)
   files = read_priced_files("{folder}/priced", workers)
-  run = join(files)
-  if not is_summary_right(summary, run) {
+  (run, repeats) = runs.join(files)
+  places.refuse_repeats(repeats, files)
+  if not is_summary_right(summary, pricing.summarize(files)) {
     fail Refusal { reason: "{summary_path}: the summary doesn't match the priced files' rows" }
   }
 
@@ -56,53 +69,17 @@ fn read_priced_file(path: Path) -> SavedFile {
   SavedFile { path: "{path}", rows }
 }
 
-fn join(files: [SavedFile]) -> Run {
-  claim if succeeds { result.rows.values() == rows_of(files) }
-
-  var run = Run(), repeats = List<PaymentKey>()
-  for done, file in files {
-    invariant if repeats.is_empty() { run.rows.values() == rows_of(files[..done]) }
-
-    for at, row in file.rows.value {
-      invariant if repeats.is_empty() {
-        run.rows.values() == rows_of(files[..done]) + file.rows.value[..at]
-      }
-
-      if not run.add(row) { repeats.push(row.payment.key()) }
-    }
-  }
-
-  key = repeats.min() else return run
-  fail Refusal {
-    reason: "payment {key.id} of {key.merchant} appears more than once, in {places_of(key, files)}",
-  }
-}
-
-fn is_summary_right(written: [(Account, Totals)], run: Run) -> Bool {
-  claim if result { gives_totals_of(written, run) }
-
-  var summary = Summary()
-  for _, row in run.rows {
-    invariant summary.priced == run.rows.values()[..run.rows.size - _rest.size()]
-
-    summary.add(row)
-  }
+fn is_summary_right(written: [(Account, Totals)], due: Summary) -> Bool {
+  claim if result { gives_totals_of(written, due.priced) }
 
   // The sizes differ if the summary has an account twice.
-  written.size == summary.totals.size and summary.agrees_with(Map.of_pairs(written))
+  written.size == due.totals.size and due.agrees_with(Map.of_pairs(written))
 }
 
-spec fn gives_totals_of(written: [(Account, Totals)], run: Run) -> Bool {
+spec fn gives_totals_of(written: [(Account, Totals)], rows: [Priced]) -> Bool {
   any totals: Map<Account, Totals> {
-    totals == Map.of_pairs(written)
-      and totals.size == written.size
-      and is_summary_of(totals, run.rows.values())
+    totals == Map.of_pairs(written) and totals.size == written.size and is_summary_of(totals, rows)
   }
-}
-
-fn places_of(key: PaymentKey, files: [SavedFile]) -> Text {
-  holders = files.filter(file => file.rows.value.any(row => row.payment.key() == key))
-  holders.map(file => file.path).join(", ")
 }
 
 // A month's run leaves the other months out, so it would credit all of their fees.
@@ -127,7 +104,7 @@ pub fn EarlierRun.refuse_missing(self, current: Run) {
   noun = if missing.size == 1 { "payment" } else { "payments" }
   fail Refusal {
     reason: "this run is missing {missing.size} earlier {noun}, "
-      + "starting with {first.id} of {first.merchant} in {places_of(first, @files)} "
+      + "starting with {first.id} of {first.merchant} in {places.list(first, @files)} "
       + "(to credit what's missing, give --allow-removed)",
   }
 }

@@ -16,6 +16,7 @@ import ./inputs
 import ./months { are_all_in }
 import ./outputs
 import ./pool { WorkerCount }
+import ./pricing { rows_of }
 import ./refusals { Refusal }
 import ./runs { Run }
 import ./tiers { Schedule }
@@ -71,7 +72,7 @@ claim before save(report, bill, _) {
 // which has just the months of the priced rows.
 claim before save(report, bill, _) {
   last cli.read<Options>(_, _, _, _, _) returned options
-    and are_all_in(workers.rows_of(report.batches), options.month)
+    and are_all_in(rows_of(report.batches), options.month)
     and if bill is some(due) { is_only_for(due, options.month) }
 }
 
@@ -121,7 +122,7 @@ fn bill_if_asked(report: Report, options: Options) -> Bill? {
   claim if succeeds and result is some(bill) {
     any earlier.read(_, _) returned before {
       any current: Run {
-        current.rows.values() == workers.rows_of(report.batches)
+        current.rows.values() == rows_of(report.batches)
           and is_bill_for(bill, before.run, current)
           and (options.allow_removed or current.has_all_of(before.run))
       }
@@ -129,9 +130,7 @@ fn bill_if_asked(report: Report, options: Options) -> Bill? {
   }
 
   claim if succeeds and result is some(bill) {
-    if are_all_in(workers.rows_of(report.batches), options.month) {
-      is_only_for(bill, options.month)
-    }
+    if are_all_in(rows_of(report.batches), options.month) { is_only_for(bill, options.month) }
   }
 
   folder = try options.since
@@ -146,17 +145,10 @@ fn bill_if_asked(report: Report, options: Options) -> Bill? {
 }
 
 fn run_of(report: Report) -> Run {
-  claim result.rows.values() == workers.rows_of(report.batches)
+  claim result.rows.values() == rows_of(report.batches)
 
-  var run = Run()
-  for done, file in report.batches {
-    for at, row in file.rows.value {
-      invariant run.rows.values() == workers.rows_of(report.batches[..done]) + file.rows.value[..at]
-
-      if not run.add(row) { panic("the workers refuse a repeated payment") }
-    }
-  }
-
+  (run, repeats) = runs.join(report.batches)
+  if not repeats.is_empty() { panic("the workers refuse a repeated payment") }
   run
 }
 

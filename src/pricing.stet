@@ -6,6 +6,11 @@ import ./tiers { Schedule, fee_after }
 // `tier` is a position in the schedule, counted from 0.
 pub data Priced { payment: Payment, earlier_volume: Cents, tier: Size, fee: Cents }
 
+// A priced file, either of this run or of an earlier one.
+pub trait HasRows { priced(self) -> [Priced] }
+
+pub spec fn rows_of<F: HasRows>(files: [F]) -> [Priced] { files.flat_map(file => file.priced()) }
+
 pub fn price_batch(
   schedule: Schedule,
   payments: [Payment],
@@ -96,6 +101,21 @@ pub fn Summary.add(edit self, priced: Priced) {
   totals.volume += priced.payment.amount.units
   totals.fees += priced.fee
   @priced = proof_only(@priced + [priced])
+}
+
+pub fn summarize<F: HasRows>(files: [F]) -> Summary {
+  claim result.priced == rows_of(files)
+
+  var summary = Summary()
+  for done, file in files {
+    for at, row in file.priced() {
+      invariant summary.priced == rows_of(files[..done]) + file.priced()[..at]
+
+      summary.add(row)
+    }
+  }
+
+  summary
 }
 
 // Whether the priced payments add up to just the counts, volumes and fees in the books.

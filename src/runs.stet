@@ -1,6 +1,6 @@
 // A run's priced payments, found by merchant and id whichever file they're in.
 import ./payments { PaymentKey }
-import ./pricing { Priced }
+import ./pricing { HasRows, Priced, rows_of }
 
 pub type Run { pub readonly rows: Map<PaymentKey, Priced> }
   // Each payment is there once, under its own merchant and id.
@@ -22,6 +22,26 @@ pub fn Run.add(edit self, row: Priced) -> Bool {
   if @rows.has(key) { return false }
   @rows[key] = row
   true
+}
+
+// Returns the files' rows as one run, and the payments that were left out of it as repeats.
+pub fn join<F: HasRows>(files: [F]) -> (Run, List<PaymentKey>) {
+  claim if result.1.is_empty() { result.0.rows.values() == rows_of(files) }
+
+  var run = Run(), repeats = List<PaymentKey>()
+  for done, file in files {
+    invariant if repeats.is_empty() { run.rows.values() == rows_of(files[..done]) }
+
+    for at, row in file.priced() {
+      invariant if repeats.is_empty() {
+        run.rows.values() == rows_of(files[..done]) + file.priced()[..at]
+      }
+
+      if not run.add(row) { repeats.push(row.payment.key()) }
+    }
+  }
+
+  (run, repeats)
 }
 
 pub spec fn Run.has_all_of(self, other: Run) -> Bool {

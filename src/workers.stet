@@ -15,8 +15,9 @@ import ./money { Cents }
 import ./months { are_left_out, chosen_of }
 import ./outputs
 import ./payments { Account, Payment, PaymentKey }
+import ./places { Place }
 import ./pool { WorkerCount, on_another_core }
-import ./pricing { Priced, Summary, Totals, is_summary_of }
+import ./pricing { HasRows, Priced, Totals, is_summary_of, rows_of }
 import ./refusals { Refusal }
 import ./rules { has_one_month_each, is_priced_against, is_right_answer, payments_in }
 import ./tiers { Schedule, fee_after, tier_after }
@@ -43,13 +44,24 @@ pub type PricedFile {
 }
   claim @text.value == outputs.priced_text(@rows.value)
 
-pub spec fn rows_of(files: [PricedFile]) -> [Priced] { files.flat_map(file => file.rows.value) }
+pub PricedFile is HasRows {
+  fn priced(self) -> [Priced] {
+    claim result == @rows.value
+
+    @rows.value
+  }
+}
 
 // Every payment in the batches, whether or not it was priced.
 pub spec fn payments_of(files: [PricedFile]) -> [Payment] { files.flat_map(file => file.batch) }
 
 // `repeats` has the payments that the bookkeeper had already seen.
 type Batch { name: Text, payments: Frozen<List<Payment>>, repeats: List<PaymentKey> }
+
+Batch is Place {
+  fn label(self) -> Text { @name }
+  fn has(self, key: PaymentKey) -> Bool { @payments.value.any(payment => payment.key() == key) }
+}
 
 spec fn joined(batches: [Batch]) -> [Payment] { batches.flat_map(batch => batch.payments.value) }
 
@@ -240,15 +252,10 @@ fn record_batch(name: Str, text: Str) -> Batch {
   Batch { name, payments, repeats: bookkeeper.record(payments) }
 }
 
-// Which copy of a payment the bookkeeper saw second depends on timing, so this names every batch
-// that has one.
 fn refuse_repeats(batches: [Batch]) {
   claim succeeds == batches.all(batch => batch.repeats.is_empty())
 
-  key = batches.flat_map(batch => batch.repeats).min() else return
-  holders = batches.filter(batch => batch.payments.value.any(payment => payment.key() == key))
-  places = holders.map(batch => batch.name).join(", ")
-  fail Refusal { reason: "payment {key.id} of {key.merchant} appears more than once, in {places}" }
+  places.refuse_repeats(batches.flat_map(batch => batch.repeats), batches)
 }
 
 fn price_batches(
@@ -269,7 +276,7 @@ fn price_batches(
   totals_in_books = months.select_totals(bookkeeper.close(schedule), month)
   files = tasks.map(batches, max_tasks: workers, batch => price_batch(schedule, month, batch))
   proof files_have_the_chosen_payments(batches, month, files)
-  summary = summarize(files)
+  summary = pricing.summarize(files)
   if not summary.agrees_with(totals_in_books) {
     panic("the priced payments don't add up to the bookkeeper's totals")
   }
@@ -367,21 +374,6 @@ proof fn all_rows_are_priced(files: [PricedFile], schedule: Schedule, books: [Pa
   require every file in files { are_priced_against(file.rows.value, schedule, books) }
 
   claim every row in rows_of(files) { is_priced_against(row, schedule, books) }
-}
-
-fn summarize(files: [PricedFile]) -> Summary {
-  claim result.priced == rows_of(files)
-
-  var summary = Summary()
-  for done, file in files {
-    for at, row in file.rows.value {
-      invariant summary.priced == rows_of(files[..done]) + file.rows.value[..at]
-
-      summary.add(row)
-    }
-  }
-
-  summary
 }
 
 fn count_left_out(batches: [Batch], month: YearMonth?) -> Map<YearMonth, Int> {
