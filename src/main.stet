@@ -18,10 +18,11 @@ import ./outputs
 import ./pool { WorkerCount }
 import ./pricing { rows_of }
 import ./refusals { Refusal }
+import ./reports { Report }
 import ./runs { Run }
 import ./tiers { Schedule }
 import ./whole_file
-import ./workers { Report }
+import ./workers
 
 // Prices clearing files by each merchant's monthly volume. Give it all of a month's files at once.
 data Options {

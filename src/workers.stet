@@ -13,47 +13,14 @@ import ./bookkeeper { Bookkeeper, Ledger }
 import ./inputs
 import ./money { Cents }
 import ./months { are_left_out, chosen_of }
-import ./outputs
-import ./payments { Account, Payment, PaymentKey }
+import ./payments { Payment, PaymentKey }
 import ./places { Place }
 import ./pool { WorkerCount, on_another_core }
-import ./pricing { HasRows, Priced, Totals, is_summary_of, rows_of }
+import ./pricing { Priced, rows_of }
 import ./refusals { Refusal }
+import ./reports { PricedFile, Report, payments_of }
 import ./rules { has_one_month_each, is_priced_against, is_right_answer, payments_in }
 import ./tiers { Schedule, fee_after, tier_after }
-
-// The text of each file that a run writes, and the rows that it was written from.
-pub type Report {
-  pub readonly batches: List<PricedFile>,
-  pub readonly summary: Text,
-  pub readonly left_out: Map<YearMonth, Int>,  // how many payments of each month weren't priced
-  totals: ProofOnly<Map<Account, Totals>>,
-}
-  // Each merchant's summary is the sum of its rows in the priced files.
-  claim is_summary_of(@totals, rows_of(@batches))
-  claim @summary == outputs.summary_text(@totals)
-
-  // The payments that are priced and those that are left out add up to all of them.
-  claim rows_of(@batches).size + @left_out.values().sum() == payments_of(@batches).size
-
-pub type PricedFile {
-  pub readonly name: Text,
-  pub readonly text: Frozen<Text>,
-  pub readonly rows: Frozen<List<Priced>>,
-  pub readonly batch: ProofOnly<List<Payment>>,  // with those that were left out
-}
-  claim @text.value == outputs.priced_text(@rows.value)
-
-pub PricedFile is HasRows {
-  fn priced(self) -> [Priced] {
-    claim result == @rows.value
-
-    @rows.value
-  }
-}
-
-// Every payment in the batches, whether or not it was priced.
-pub spec fn payments_of(files: [PricedFile]) -> [Payment] { files.flat_map(file => file.batch) }
 
 // `repeats` has the payments that the bookkeeper had already seen.
 type Batch { name: Text, payments: Frozen<List<Payment>>, repeats: List<PaymentKey> }
@@ -274,36 +241,25 @@ fn price_batches(
   claim bookkeeper.was_closed(schedule, month, result.totals) and bookkeeper.sent_nothing()
 
   totals_in_books = months.select_totals(bookkeeper.close(schedule), month)
-  files = tasks.map(batches, max_tasks: workers, batch => price_batch(schedule, month, batch))
+  files = tasks.map(batches, max_tasks: workers, batch => priced_file_for(schedule, month, batch))
   proof files_have_the_chosen_payments(batches, month, files)
   summary = pricing.summarize(files)
   if not summary.agrees_with(totals_in_books) {
     panic("the priced payments don't add up to the bookkeeper's totals")
   }
 
-  Report {
-    batches: files,
-    summary: outputs.summary_file(summary),
-    left_out: count_left_out(batches, month),
-    totals: proof_only(summary.totals),
-  }
+  Report(files, summary, left_out_counts(batches, month))
 }
 
-fn price_batch(schedule: Schedule, month: YearMonth?, batch: Batch) -> PricedFile {
+fn priced_file_for(schedule: Schedule, month: YearMonth?, batch: Batch) -> PricedFile {
   claim is_file_for(batch, month, result)
   claim was_priced(result.rows.value, schedule) and bookkeeper.sent_nothing()
 
-  whole_batch: ProofOnly<List<Payment>> = proof_only(batch.payments.value)
   chosen = months.select(batch.payments, month)
   earlier_volumes = bookkeeper.earlier_volumes(chosen)
   on_another_core(() => {
     rows = pricing.price_batch(schedule, chosen.value, earlier_volumes)
-    PricedFile {
-      name: batch.name,
-      text: Frozen.of(outputs.priced_file(rows)),
-      rows: Frozen.of(rows),
-      batch: whole_batch,
-    }
+    PricedFile(batch.name, rows, batch.payments.value)
   })
 }
 
@@ -376,7 +332,7 @@ proof fn all_rows_are_priced(files: [PricedFile], schedule: Schedule, books: [Pa
   claim every row in rows_of(files) { is_priced_against(row, schedule, books) }
 }
 
-fn count_left_out(batches: [Batch], month: YearMonth?) -> Map<YearMonth, Int> {
+fn left_out_counts(batches: [Batch], month: YearMonth?) -> Map<YearMonth, Int> {
   claim are_left_out(result, joined(batches), month)
   claim result.values().sum() + chosen_of(joined(batches), month).size == joined(batches).size
 
