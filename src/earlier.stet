@@ -1,7 +1,6 @@
 // Reads the folder that an earlier run saved, and refuses it if it's damaged.
 import io
 import time { YearMonth }
-import ./inputs
 import ./months { are_all_in }
 import ./payments { Account, PaymentKey }
 import ./places { Place }
@@ -9,6 +8,7 @@ import ./pool { WorkerCount, on_another_core }
 import ./pricing { HasRows, Priced, Summary, Totals, is_summary_of, rows_of }
 import ./refusals { Refusal }
 import ./runs { Run }
+import ./saved_files
 import ./whole_file
 
 // The files are only kept to say where a payment is.
@@ -51,7 +51,7 @@ pub fn read(folder: Path, workers: WorkerCount) -> EarlierRun {
 
 fn read_summary(path: Path) -> List<(Account, Totals)> {
   text = whole_file.read_text(path)
-  inputs.parse_summary(text) catch e { fail e.at("{path}") }
+  saved_files.parse_summary(text) catch e { fail e.at("{path}") }
 }
 
 fn read_priced_files(folder: Path, workers: WorkerCount) -> List<SavedFile> {
@@ -62,7 +62,7 @@ fn read_priced_files(folder: Path, workers: WorkerCount) -> List<SavedFile> {
 
 fn read_priced_file(path: Path) -> SavedFile {
   text = whole_file.read_text(path)
-  rows = on_another_core(() => Frozen.of(inputs.parse_priced_file(text))) catch e {
+  rows = on_another_core(() => Frozen.of(saved_files.parse_priced_file(text))) catch e {
     fail e.at("{path}")
   }
 

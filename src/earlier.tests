@@ -113,7 +113,7 @@ test "missing payments are counted, and the first by merchant and id is named" {
 
   // p1 has only moved to another month.
   moved = p1.replace("2027-01", "2027-02")
-  current = run_of(inputs.parse_priced_file(priced_header + moved + p2 + a4))
+  current = run_of(saved_files.parse_priced_file(priced_header + moved + p2 + a4))
   expect earlier.refuse_missing(current) fails Refusal {
     reason: "this run is missing 1 earlier payment, starting with p3 of acme in old/priced/mon.csv "
       + advice,

@@ -1,17 +1,17 @@
-// Reads the table of tiers, the clearing files and an earlier run's files, which are all CSV.
+// Parses the table of tiers and the clearing files, which are CSV with one row on each line.
+// saved_files.stet parses an earlier run's files.
 import csv
-import format { Flat }
 import system
-import ./money { Figure }
-import ./payments { Account, Payment }
-import ./pricing { Priced, Totals }
+import ./payments { Payment }
 import ./refusals { Refusal }
 import ./tiers { Schedule, Tier }
 
 pub fn parse_schedule(text: Str) -> Schedule {
   claim if succeeds { has_a_line_for_each(result.tiers.size, text) }
 
-  Schedule(parse_lines<Tier>(text)) catch tiers.Flaw(flaw) { fail Refusal { reason: flaw.message } }
+  Schedule(parse_line_by_line<Tier>(text)) catch tiers.Flaw(flaw) {
+    fail Refusal { reason: flaw.message }
+  }
 }
 
 pub fn parse_batch(text: Str) -> List<Payment> {
@@ -24,12 +24,12 @@ pub fn parse_batch(text: Str) -> List<Payment> {
     fail Refusal { reason: "it may be cut off, since a batch must end with a line break" }
   }
 
-  parse_lines<Payment>(text)
+  parse_line_by_line<Payment>(text)
 }
 
 // Reads one row from each line. CSV lets a quoted cell run over several lines, but then two stray
 // quotes would swallow the rows between them.
-fn parse_lines<Row: csv.Csv + Owned>(text: Str) -> List<Row> {
+fn parse_line_by_line<Row: csv.Csv + Owned>(text: Str) -> List<Row> {
   claim if succeeds { has_a_line_for_each(result.size, text) }
 
   var reader = csv.named_line_reader(','), rows = List<Row>(), has_header = false
@@ -48,14 +48,17 @@ fn parse_lines<Row: csv.Csv + Owned>(text: Str) -> List<Row> {
     if has_header {
       rows.push(reader.decode<Row>() catch e { fail Refusal { reason: "{e}" } })
     } else {
-      check_columns<Row>(line, at)
+      check_header<Row>(text, at)
       has_header = true
     }
   }
 
-  if has_header { return rows }
-  check_columns<Row>("", 0)
-  panic("an empty header has none of the columns")
+  if not has_header {
+    first_column = csv.column_names<Row>()[0]
+    fail Refusal { reason: "{first_column}: there's no column with this name, on line 1" }
+  }
+
+  rows
 }
 
 fn add_whole_row(edit reader: csv.LineReader, line: Str, line_number: Size) {
@@ -72,10 +75,19 @@ fn add_whole_row(edit reader: csv.LineReader, line: Str, line_number: Size) {
   }
 }
 
-// Reads the header as a file with no rows. That file gets its own byte-order mark, so that a second
-// one isn't dropped, and blank lines so that a message has the right line number.
-fn check_columns<Row: csv.Csv + Owned>(header: Str, lines_above: Size) {
-  _ = parse_rows<Row>("\u{feff}{"\n".repeat(lines_above)}{header}")
+// A LineReader only notices a missing column when it decodes a row, and there may be none. So this
+// decodes the top of the file, down to its header.
+fn check_header<Row: csv.Csv + Owned>(text: Str, empty_rows_above: Size) {
+  options = csv.Options { skip_lines: empty_rows_above, max_row_bytes: system.no_limit }
+  _ = csv.decode_with<Row>(first_lines(text, empty_rows_above + 1), options) catch e {
+    fail Refusal { reason: "{e}" }
+  }
+}
+
+fn first_lines(text: Str, count: Int) -> Str {
+  var rest = text
+  for _ in 0..count { rest = rest.cut('\n').1 else "" }
+  text[..text.size - rest.size]
 }
 
 // Apart from its empty rows, the text has one line for the header and one for each row.
@@ -90,49 +102,4 @@ fn is_empty_row(line: Str) -> Bool {
   }
 
   line.split(',').all(cell => cell is "" | "\"\"")
-}
-
-data PricedRow { payment: Flat<Payment>, earlier_volume: Figure, tier: TierNumber, fee: Fee }
-PricedRow is csv.Csv
-
-type TierNumber = Size where it >= 1
-
-// A fee is at most all of a payment plus a fixed part. Larger ones could overflow a total.
-type Fee = Figure where it.cents <= 2 * i128(Int.max_value()), "is more than any tier can charge"
-
-pub fn parse_priced_file(text: Str) -> List<Priced> {
-  claim if succeeds { text.bytes.last() == '\n' }
-
-  parse_saved_rows<PricedRow>(text).map(row => Priced {
-    payment: row.payment.value,
-    earlier_volume: row.earlier_volume.cents,
-    tier: row.tier - 1,
-    fee: row.fee.cents,
-  })
-}
-
-data SummaryRow { account: Flat<Account>, payments: Size, volume: Figure, fees: Figure }
-SummaryRow is csv.Csv
-
-pub fn parse_summary(text: Str) -> List<(Account, Totals)> {
-  claim if succeeds { text.bytes.last() == '\n' }
-
-  parse_saved_rows<SummaryRow>(text).map(
-    row => (
-      row.account.value,
-      Totals { payments: row.payments, volume: row.volume.cents, fees: row.fees.cents },
-    )
-  )
-}
-
-fn parse_saved_rows<Row: csv.Csv + Owned>(text: Str) -> List<Row> {
-  if not text.ends_with("\n") {
-    fail Refusal { reason: "it may be cut off, since it doesn't end with a line break" }
-  }
-
-  parse_rows<Row>(text)
-}
-
-fn parse_rows<Row: csv.Csv + Owned>(text: Str) -> List<Row> {
-  csv.decode<Row>(text, ',') catch e { fail Refusal { reason: "{e}" } }
 }
