@@ -11,8 +11,8 @@ import ./runs { Run }
 import ./saved_files
 import ./whole_file
 
-// The files are only kept to say where a payment is.
-pub type EarlierRun { pub readonly run: Run, files: List<SavedFile> }
+// The folder and the files are only kept for messages.
+pub type EarlierRun { pub readonly run: Run, folder: Text, files: List<SavedFile> }
   // The run has each row of the files, and no payment twice.
   claim @run.rows.values() == rows_of(@files)
 
@@ -46,7 +46,7 @@ pub fn read(folder: Path, workers: WorkerCount) -> EarlierRun {
     fail Refusal { reason: "{summary_path}: the summary doesn't match the priced files' rows" }
   }
 
-  EarlierRun { run, files }
+  EarlierRun { run, folder: "{folder}", files }
 }
 
 fn read_summary(path: Path) -> List<(Account, Totals)> {
@@ -92,7 +92,7 @@ pub fn EarlierRun.refuse_other_months(self, chosen: YearMonth?) {
   fail Refusal {
     reason: "the earlier run has payments from {oldest}, "
       + "so a run for just {month} can't be billed against it",
-  }
+  }.at(@folder)
 }
 
 // A batch that was forgotten mustn't become a credit.

@@ -2,24 +2,23 @@
 //   [--since FOLDER [--allow-removed]] BATCH...
 //
 // This module has the command line and the files. workers.stet does the pricing, earlier.stet reads
-// an earlier run, and billing.stet compares the two.
+// an earlier run, and nightly.stet bills one against the other.
 import cli
 import cores
 import file_trees
 import io
 import system
 import time { YearMonth }
-import ./bill_rules
-import ./billing { Bill, is_bill_for, is_only_for }
+import ./billing { Bill, is_only_for }
 import ./earlier
 import ./inputs
 import ./months { are_all_in }
+import ./nightly
 import ./outputs
 import ./pool { WorkerCount }
 import ./pricing { rows_of }
 import ./refusals { Refusal }
 import ./reports { Report }
-import ./runs { Run }
 import ./tiers { Schedule }
 import ./whole_file
 import ./workers
@@ -118,15 +117,10 @@ fn price(options: Options) -> Report {
 fn bill_if_asked(report: Report, options: Options) -> Bill? {
   claim if succeeds { (result is none) == (options.since is none) }
 
-  // It's the bill between the run that was read and this one. No earlier payment is dropped
-  // without --allow-removed.
+  // The bill is against the run that was read.
   claim if succeeds and result is some(bill) {
     any earlier.read(_, _) returned before {
-      any current: Run {
-        current.rows.values() == rows_of(report.batches)
-          and is_bill_for(bill, before.run, current)
-          and (options.allow_removed or current.has_all_of(before.run))
-      }
+      nightly.is_bill_since(bill, before, report, options.allow_removed)
     }
   }
 
@@ -136,21 +130,7 @@ fn bill_if_asked(report: Report, options: Options) -> Bill? {
 
   folder = try options.since
   before = earlier.read(folder.path(), options.worker_count())
-  before.refuse_other_months(options.month) catch e { fail e.at(folder.text()) }
-
-  current = run_of(report)
-  if not options.allow_removed { before.refuse_missing(current) }
-  due = Bill(before.run, current)
-  proof bill_rules.a_bill_has_no_other_month(due, before.run, current, options.month)
-  due
-}
-
-fn run_of(report: Report) -> Run {
-  claim result.rows.values() == rows_of(report.batches)
-
-  (run, repeats) = runs.join(report.batches)
-  if not repeats.is_empty() { panic("the workers refuse a repeated payment") }
-  run
+  nightly.bill(before, report, options.month, options.allow_removed)
 }
 
 fn read_schedule(file: cli.File) -> Schedule {
