@@ -9,6 +9,7 @@ import file_trees
 import io
 import system
 import time { YearMonth }
+import ./batch_names
 import ./billing { Bill, is_only_for }
 import ./earlier
 import ./inputs
@@ -50,6 +51,7 @@ Options is cli.Cli {
 // whole folder, and only from a finished run's report.
 claim never uses files except [
   whole_file.read_text,
+  batch_names.why_not_a_file,
   io.list,
   io.stat,
   io.is_within,
@@ -104,7 +106,7 @@ fn report_error(exit_code: u8, message: Str) -> u8 {
 
 fn price(options: Options) -> Report {
   schedule = read_schedule(options.tiers)
-  files = by_name(options.batches)
+  files = batch_names.by_name(options.batches)
   workers.price_all(
     schedule,
     options.month,
@@ -139,36 +141,6 @@ fn read_schedule(file: cli.File) -> Schedule {
 }
 
 fn read(file: cli.File) -> Text { whole_file.read_text(file.path()) }
-
-// A priced file is named after its batch, without the folder, so those names have to differ.
-fn by_name(files: [cli.File]) -> Map<Text, cli.File> {
-  // No batch is left out.
-  claim if succeeds { is_permutation(result.values(), files) }
-
-  var named = Map<Text, cli.File>()
-  in_order = files.sorted_by(file => file.text())
-  for at, file in in_order {
-    invariant identical(named.values(), in_order[..at])
-
-    (start, after_slash) = file.text().cut_last('/')
-    name = after_slash else start
-    if named.get(name) is some(first) {
-      // Renaming wouldn't help if neither is a file. Reading the first fails with the real reason.
-      if name.is_empty() or (is_folder(first) and is_folder(file)) { _ = read(first) }
-      fail Refusal { reason: "two batches are named {name}" }
-    }
-
-    named[name] = file
-  }
-
-  named
-}
-
-// This only chooses between two messages, so it's false for a path that can't be looked at.
-fn is_folder(file: cli.File) -> Bool {
-  stat = io.stat(file.path()) catch _ { return false }
-  stat?.kind == :folder
-}
 
 // The earlier run's folder is the record of what was billed, so nothing is added to it.
 fn refuse_out_in_earlier_run(options: Options) {
