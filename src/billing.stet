@@ -104,7 +104,8 @@ fn add_corrections(edit lines: Map<Account, Line>, found: [Correction]) {
   }
 }
 
-// The ticket's rules for a bill.
+// A bill has the corrections that are due, and a line for each merchant and month in either run.
+// That line has the earlier fees, the payments that were added, and the sum of its corrections.
 pub spec fn is_bill_for(bill: Bill, earlier: Run, current: Run) -> Bool {
   are_corrections(bill.corrections, earlier, current) and every account: Account {
     line = line_of(bill.lines, account)

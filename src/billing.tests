@@ -38,7 +38,7 @@ fn bill_for(earlier: [Row], current: [Row]) -> Bill {
   Bill(run_of(earlier.map(row => row.priced())), run_of(current.map(row => row.priced())))
 }
 
-// The ticket's rule, worked out the slow way. It returns the reason, the new tier and the new fee.
+// Finds a payment's correction the slow way. It returns the reason, the new tier and the new fee.
 fn model_correction(before: Row, current: [Row]) -> (Text, Int?, Int)? {
   after =
     current.first_where(row => row.sample.repeats(before.sample)) else return ("removed", none, 0)

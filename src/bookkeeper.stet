@@ -88,7 +88,8 @@ fn Books.answer(edit self, request: Request) -> Reply {
   claim (result is :out_of_turn) == ((old self is :open(_)) == (request is :look_up(_)))
   claim if result is :out_of_turn { identical(self, old self) }
 
-  // A batch with no repeats goes into the books whole, and closing them loses nothing.
+  // A batch with no repeats goes into the books whole. The next claim says more, but by way of
+  // `firsts_in`. This one stays so that a slip in that function can't excuse a lost payment.
   claim if old self is :open(before) and request is :record(payments) {
     self is :open(after)
       and result is :recorded(repeats)
@@ -105,6 +106,7 @@ fn Books.answer(edit self, request: Request) -> Reply {
       and repeats.is_empty() == has_no_repeats(seen + payments.value)
   }
 
+  // Closing the books loses nothing.
   claim if old self is :open(open) and request is :close(_) {
     self is :closed(closed) and closed.payments == open.payments.values()
   }

@@ -39,7 +39,7 @@ pub spec fn is_in_order(one: Correction, another: Correction) -> Bool {
     < (another.account.merchant, another.account.month, another.id)
 }
 
-// The ticket's rule for one earlier payment.
+// The correction that one earlier payment is due, if any. README.md has the table of reasons.
 pub spec fn due(before: Priced, current: Run) -> Correction? {
   after = current.rows.get(before.payment.key())
   reason = try reason_due(before, after)

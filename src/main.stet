@@ -79,8 +79,7 @@ claim before save(report, bill, _) {
 }
 
 // The counts and the total are only printed once the run is saved.
-claim before print_left_out(_) { save returned _ }
-claim before print_total(_) { save returned _ }
+claim before print_after_saving(_, _) { save returned _ }
 
 fn main() -> u8 {
   claim save.calls.size <= 1
@@ -93,8 +92,14 @@ fn main() -> u8 {
   bill = bill_if_asked(report, options) catch e { return report_error(1, e.reason) }
   refuse_out_in_earlier_run(options) catch e { return cannot_save(e.reason) }
   save(report, bill, options.out) catch e { return cannot_save("{e.operator_message()}") }
-  print_left_out(report)
-  if bill is some(saved) { print_total(saved) }
+
+  counts = outputs.left_out_lines(report.left_out)
+  print_after_saving(counts, if_lost: "the run was saved, but what it left out wasn't printed")
+  if bill is some(saved) {
+    total = outputs.bill_total(saved.total())
+    print_after_saving(total, if_lost: "the bill was saved, but its total wasn't printed")
+  }
+
   0
 }
 
@@ -105,6 +110,8 @@ fn report_error(exit_code: u8, message: Str) -> u8 {
 }
 
 fn price(options: Options) -> Report {
+  claim if succeeds { are_all_in(rows_of(result.batches), options.month) }
+
   schedule = read_schedule(options.tiers)
   files = batch_names.by_name(options.batches)
   workers.price_all(
@@ -178,19 +185,8 @@ fn save(report: Report, bill: Bill?, out: cli.File) {
   })
 }
 
-// The run is saved by now, so a failure here doesn't change the exit code.
-fn print_left_out(report: Report) {
-  if report.left_out.is_empty() { return }
-  io.write_stdout(outputs.left_out_lines(report.left_out)) catch e {
-    io.print_error(
-      "tier-pricer: the run was saved, but what it left out wasn't printed: {e.unquoted()}"
-    )
-  }
-}
-
-// The bill is saved by now, so a failure here mustn't make a script think that it wasn't.
-fn print_total(bill: Bill) {
-  io.write_stdout(outputs.bill_total(bill.total())) catch e {
-    io.print_error("tier-pricer: the bill was saved, but its total wasn't printed: {e.unquoted()}")
-  }
+// The output is saved by now, so a failure here mustn't make a script think that it wasn't.
+fn print_after_saving(lines: Str, if_lost: Str) {
+  if lines.is_empty() { return }
+  io.write_stdout(lines) catch e { io.print_error("tier-pricer: {if_lost}: {e.unquoted()}") }
 }

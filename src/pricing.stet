@@ -118,9 +118,10 @@ pub fn summarize<F: HasRows>(files: [F]) -> Summary {
   summary
 }
 
-// Whether the priced payments add up to just the counts, volumes and fees in the books.
-pub fn Summary.agrees_with(self, in_books: Map<Account, Totals>) -> Bool {
-  claim result == every account: Account { @totals.get(account) == in_books.get(account) }
+// Whether the priced payments add up to just these counts, volumes and fees. They're the books' for
+// this run, and the saved summary's for an earlier one.
+pub fn Summary.agrees_with(self, expected: Map<Account, Totals>) -> Bool {
+  claim result == every account: Account { @totals.get(account) == expected.get(account) }
 
-  @totals == in_books
+  @totals == expected
 }

@@ -193,6 +193,9 @@ proof fn own_payments_stay(account: Account, month: YearMonth?, books: [Payment]
 
 // Rows that were priced against the books are right, if they have every payment in the books. The
 // summary's counts show that they have no other, and none twice.
+//
+// No other module uses this. It's public because `stet prove --list-claims` only lists public
+// lemmas, and this is the one that shows that no payment is charged twice.
 pub proof fn rows_match_books(
   rows: [Priced],
   totals: Map<Account, Totals>,
