@@ -1,7 +1,6 @@
 import tasks
+import ./headers
 import ./samples { payment }
-
-const header = "payment_id,merchant,cleared_at,amount\n"
 
 fn batch_error(text: Str) -> Text {
   _ = parse_batch(text) catch e { return e.reason }
@@ -9,7 +8,7 @@ fn batch_error(text: Str) -> Text {
 }
 
 fn schedule_error(rows: Str) -> Text {
-  _ = parse_schedule("from_volume,percent,fixed_fee\n{rows}") catch e { return e.reason }
+  _ = parse_schedule(headers.tiers + rows) catch e { return e.reason }
   "accepted"
 }
 
@@ -22,12 +21,12 @@ test "columns are found by name, and others are ignored" {
     + "12.5,hello,2027-01-05T11:00:00.000000001+01:00,\"Acme, Inc.\",007\r\n"
   expect parse_batch(text)
     == [payment("007", "Acme, Inc.", "2027-01-05T10:00:00.000000001Z", 12.50)]
-  expect parse_batch(header).is_empty()
+  expect parse_batch(headers.batch).is_empty()
 }
 
 test "two ignored columns can't share a name, unless it's empty" {
-  expect batch_error("note,note,{header}") == "two columns have the same name, on line 1"
-  expect batch_error(",,{header}") == "accepted"
+  expect batch_error("note,note,{headers.batch}") == "two columns have the same name, on line 1"
+  expect batch_error(",,{headers.batch}") == "accepted"
 }
 
 test "a missing column's message names the columns that weren't used" {
@@ -41,42 +40,43 @@ test "a missing column's message names the columns that weren't used" {
 test "only a byte-order mark that starts the file is dropped" {
   mark = "\u{feff}"
   (above, line) = each((mark, 1), ("\n", 2))
-  expect batch_error("{above}{mark}{header}")
+  expect batch_error("{above}{mark}{headers.batch}")
     == "payment_id: there's no column with this name (no field matches '{mark}payment_id'), "
       + "on line {line}"
-  expect batch_error("{above}{mark}\"note\",{header}")
+  expect batch_error("{above}{mark}\"note\",{headers.batch}")
     .starts_with("an unquoted cell contains a quote, on line {line}")
 }
 
 test "an amount may have a sign, a bare point, further zeros or spaces around it" {
   (written, cents) = each(("5.", 500), (".5", 50), ("+5", 500), (" 5 ", 500), ("1.250", 125))
-  expect parse_batch("{header}1,acme,2027-01-05T10:00:00Z,{written}\n")[0].amount.units == cents
+  expect parse_batch("{headers.batch}1,acme,2027-01-05T10:00:00Z,{written}\n")[0].amount.units
+    == cents
 }
 
 test "a bad payment is refused, with its line and column" {
   expect batch_error("\n") == "payment_id: there's no column with this name, on line 1"
   expect batch_error("payment_id,merchant,amount\n")
     == "cleared_at: there's no column with this name, on line 1"
-  expect batch_error("{header}1,acme,2027-01-05T10:00:00Z\n")
+  expect batch_error("{headers.batch}1,acme,2027-01-05T10:00:00Z\n")
     == "a row has a different number of cells than the header, on line 2"
-  expect batch_error("{header}1,acme,2027-01-05T10:00:00Z,-1\n")
+  expect batch_error("{headers.batch}1,acme,2027-01-05T10:00:00Z,-1\n")
     == "amount: must be at least 0, on line 2"
-  expect batch_error("{header}1,acme,2027-01-05T10:00:00Z,1.005\n")
+  expect batch_error("{headers.batch}1,acme,2027-01-05T10:00:00Z,1.005\n")
     == "amount: must be a number with at most 2 decimal places, on line 2"
-  expect batch_error("{header}1,acme,2027-01-05T10:00:00Z,92233720368547758.08\n")
+  expect batch_error("{headers.batch}1,acme,2027-01-05T10:00:00Z,92233720368547758.08\n")
     == "amount: must be a number with at most 2 decimal places, on line 2"
-  expect batch_error("{header}1,acme,2027-01-05T10:00:00,1\n")
+  expect batch_error("{headers.batch}1,acme,2027-01-05T10:00:00,1\n")
     == "cleared_at: must be a date and time, such as 2026-01-02T03:04:05Z, on line 2"
-  expect batch_error("{header}1,acme,2027-02-30T10:00:00Z,1\n")
+  expect batch_error("{headers.batch}1,acme,2027-02-30T10:00:00Z,1\n")
     == "cleared_at: must be a date and time, such as 2026-01-02T03:04:05Z, on line 2"
-  expect batch_error("{header},acme,2027-01-05T10:00:00Z,1\n")
+  expect batch_error("{headers.batch},acme,2027-01-05T10:00:00Z,1\n")
     == "payment_id: can't be empty, or begin or end with a space, on line 2"
-  expect batch_error("{header}1,acme ,2027-01-05T10:00:00Z,1\n")
+  expect batch_error("{headers.batch}1,acme ,2027-01-05T10:00:00Z,1\n")
     == "merchant: can't be empty, or begin or end with a space, on line 2"
 }
 
 test "a no-break or zero-width space can't split a merchant or hide a repeat" {
-  first = "{header}1,acme,2027-01-05T10:00:00Z,1200\n"
+  first = "{headers.batch}1,acme,2027-01-05T10:00:00Z,1200\n"
   expect batch_error("{first}2,acme\u{a0},2027-01-06T10:00:00Z,100\n")
     == "merchant: can't be empty, or begin or end with a space, on line 3"
 
@@ -114,11 +114,11 @@ test "wherever a batch is cut, it's refused unless that's just after a row" {
 
 test "a batch that's cut after a line break inside a cell is refused" {
   ending = each("\n", "\r\n")
-  expect batch_error("{header}p1,\"Acme,{ending}") == line_break_on(2)
+  expect batch_error("{headers.batch}p1,\"Acme,{ending}") == line_break_on(2)
 }
 
 test "empty rows count in line numbers, and the first bad line is the one reported" {
-  start = ",,\n\n{header}\"\"\n,,,,,\n"
+  start = ",,\n\n{headers.batch}\"\"\n,,,,,\n"
   bad_amount = "1,acme,2027-01-05T10:00:00Z,-1\n"
   broken = "\"2\n\",acme,2027-01-05T10:00:00Z,1\n"
   expect batch_error(start + bad_amount + broken) == "amount: must be at least 0, on line 6"
@@ -132,17 +132,18 @@ test "empty rows count in line numbers, and the first bad line is the one report
 
 test "a row with anything in a cell isn't skipped" {
   row = each(" ", ", ,,", "\"\"\"\",,,", "\",\",,,", "\u{feff}", ",,,,note", "\"", ",,\r,")
-  expect batch_error("{header}{row}\n").contains("on line 2")
+  expect batch_error("{headers.batch}{row}\n").contains("on line 2")
 }
 
 test "a quote inside a cell isn't taken for a line break" {
-  expect batch_error("{header}1,40\",2027-01-05T10:00:00Z,1\n2,\"TV,2027-01-05T10:00:00Z,1\n")
-    .starts_with("an unquoted cell contains a quote, on line 2")
+  expect batch_error(
+    "{headers.batch}1,40\",2027-01-05T10:00:00Z,1\n2,\"TV,2027-01-05T10:00:00Z,1\n"
+  ).starts_with("an unquoted cell contains a quote, on line 2")
 }
 
 test "a line may be of any length" {
   id = "p".repeat(2 << 20)
-  expect parse_batch("{header}{id},acme,2027-01-05T10:00:00Z,1\n")[0].id == id
+  expect parse_batch("{headers.batch}{id},acme,2027-01-05T10:00:00Z,1\n")[0].id == id
 }
 
 // A file is drawn as lines. The first that isn't an empty row is its header.
@@ -212,7 +213,7 @@ fn check_layout(
 test "each line of a batch is its header, an empty row or one payment" (layout: Layout) {
   check_layout(
     layout,
-    header.trim_end(),
+    headers.batch.trim_end(),
     number => "p{number},acme,2027-01-05T10:00:00Z,{number}",
     text => parse_batch(text).map(sale => sale.amount.units / 100),
   )
@@ -223,14 +224,14 @@ test "each line of the table is its header, an empty row or one tier" (layout: L
   last = DrawnLine { contents: :filled(:words), ends_with_crlf: false }
   check_layout(
     Layout { ..layout, lines: layout.lines + [last, last] },
-    "from_volume,percent,fixed_fee",
+    headers.tiers.trim_end(),
     number => "{number},2.9,0.30",
     text => parse_schedule(text).tiers.map(tier => tier.from_volume.units / 100),
   )
 }
 
 test "a table of tiers is read" {
-  expect parse_schedule("from_volume,percent,fixed_fee\n0,2.9,0.30\n1000,2.4999,0\n").tiers == [
+  expect parse_schedule(headers.tiers + "0,2.9,0.30\n1000,2.4999,0\n").tiers == [
     Tier { from_volume: 0, percent: 2.9, fixed_fee: 0.30 },
     Tier { from_volume: 1000, percent: 2.4999, fixed_fee: 0 },
   ]
@@ -243,7 +244,7 @@ test "a bad table of tiers is refused" {
 }
 
 test "a damaged batch is read or refused, with no panic or hang" (position: u16, new_byte: u8?) {
-  var bytes = copy "{header}1,\"Acme, Inc.\",2027-01-05T10:00:00.5+01:00,12.50\n".bytes
+  var bytes = copy "{headers.batch}1,\"Acme, Inc.\",2027-01-05T10:00:00.5+01:00,12.50\n".bytes
   at = Int(position) % bytes.size
   if new_byte is some(byte) { bytes[at] = byte } else { bytes.truncate(at) }
   ending = each("", "\n")  // Without a line break, a cut row would never reach the CSV reader.

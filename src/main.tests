@@ -5,25 +5,23 @@ import server/scenarios {
 }
 import shlex
 import sim
+import ./headers
 
-const tier_table = """
-  from_volume,percent,fixed_fee
+const tier_table = headers.tiers + """
   0,2.9,0.30
   1000,2.5,0.30
   5000,2.0,0.10
 
   """
 
-const monday = """
-  payment_id,merchant,cleared_at,amount
+const monday = headers.batch + """
   p3,acme,2027-01-04T16:00:00Z,100.00
   p2,acme,2027-01-04T15:00:00Z,400.00
 
   """
 
 // p1 arrives last, though it cleared first.
-const tuesday = """
-  payment_id,merchant,cleared_at,amount
+const tuesday = headers.batch + """
   p4,bolt,2027-01-05T09:00:00Z,50.00
   p1,acme,2027-01-03T11:00:00Z,800.00
 
@@ -55,20 +53,17 @@ test "it writes a priced file for each batch, and the summary" with scenarios {
 
   with_tool(() => {
     expect price_into_out(arguments) == CommandResult {}
-    expect read_file("out/priced/mon.csv") == """
-      payment_id,merchant,cleared_at,amount,earlier_volume,tier,fee
+    expect read_file("out/priced/mon.csv") == headers.priced + """
       p3,acme,2027-01-04T16:00:00Z,100.00,1200.00,2,2.80
       p2,acme,2027-01-04T15:00:00Z,400.00,800.00,1,11.90
 
       """
-    expect read_file("out/priced/tue.csv") == """
-      payment_id,merchant,cleared_at,amount,earlier_volume,tier,fee
+    expect read_file("out/priced/tue.csv") == headers.priced + """
       p4,bolt,2027-01-05T09:00:00Z,50.00,0.00,1,1.75
       p1,acme,2027-01-03T11:00:00Z,800.00,0.00,1,23.50
 
       """
-    expect read_file("out/summary.csv") == """
-      merchant,month,payments,volume,fees
+    expect read_file("out/summary.csv") == headers.summary + """
       acme,2027-01,3,1300.00,38.20
       bolt,2027-01,1,50.00,1.75
 
@@ -80,8 +75,7 @@ test "a payment in a leap second is billed in the month that it cleared in" with
   with_tool(() => {
     write_file(
       "leap.csv",
-      """
-        payment_id,merchant,cleared_at,amount
+      headers.batch + """
         p1,acme,2016-12-30T10:00:00Z,1000.00
         p2,acme,2016-12-31T23:59:60Z,100.00
         p3,acme,2017-01-01T00:00:00Z,100.00
@@ -89,15 +83,13 @@ test "a payment in a leap second is billed in the month that it cleared in" with
         """,
     )
     expect price_into_out("leap.csv") == CommandResult {}
-    expect read_file("out/priced/leap.csv") == """
-      payment_id,merchant,cleared_at,amount,earlier_volume,tier,fee
+    expect read_file("out/priced/leap.csv") == headers.priced + """
       p1,acme,2016-12-30T10:00:00Z,1000.00,0.00,1,29.30
       p2,acme,2016-12-31T23:59:59.999999999Z,100.00,1000.00,2,2.80
       p3,acme,2017-01-01T00:00:00Z,100.00,0.00,1,3.20
 
       """
-    expect read_file("out/summary.csv") == """
-      merchant,month,payments,volume,fees
+    expect read_file("out/summary.csv") == headers.summary + """
       acme,2016-12,2,1100.00,32.10
       acme,2017-01,1,100.00,3.20
 
@@ -107,11 +99,10 @@ test "a payment in a leap second is billed in the month that it cleared in" with
 
 test "an empty batch gets a priced file, even if it's named like the summary" with scenarios {
   with_tool(() => {
-    write_file("summary.csv", "payment_id,merchant,cleared_at,amount\n")
+    write_file("summary.csv", headers.batch)
     expect price_into_out("summary.csv") == CommandResult {}
-    expect read_file("out/priced/summary.csv")
-      == "payment_id,merchant,cleared_at,amount,earlier_volume,tier,fee\n"
-    expect read_file("out/summary.csv") == "merchant,month,payments,volume,fees\n"
+    expect read_file("out/priced/summary.csv") == headers.priced
+    expect read_file("out/summary.csv") == headers.summary
   })
 }
 
@@ -132,7 +123,7 @@ test "a priced file has its batch's name, whatever character is in it" with scen
   with_tool(() => {
     for at, name in names {
       row = "{at},acme,2027-01-05T10:00:00Z,0"
-      write_file("in/{name}", "payment_id,merchant,cleared_at,amount\n{row}\n")
+      write_file("in/{name}", headers.batch + "{row}\n")
     }
 
     expect price_into_out(names.map(name => shlex.quote("in/{name}")).join(" ")) == CommandResult {}
@@ -148,7 +139,7 @@ test "bad input exits with 1, and nothing is written" with scenarios {
     write_file("resent.csv", monday)
     write_file("mon.csv", tuesday)
     write_file("latin1.csv", [0xe9])
-    write_file("bad-tiers.csv", "from_volume,percent,fixed_fee\n10,1,0\n")
+    write_file("bad-tiers.csv", headers.tiers + "10,1,0\n")
     expect price_into_out("in/mon.csv resent.csv")
       == failure(1, "payment p2 of acme appears more than once, in mon.csv, resent.csv")
     expect price_into_out("in/mon.csv mon.csv") == failure(1, "two batches are named mon.csv")
@@ -165,8 +156,7 @@ fn cut_off(name: Str) -> CommandResult {
   failure(1, "{name}: it may be cut off, since a batch must end with a line break")
 }
 
-const whole_batch = """
-  payment_id,merchant,cleared_at,amount
+const whole_batch = headers.batch + """
   p1,acme,2027-01-04T10:00:00Z,400.00
   p2,acme,2027-01-04T15:00:00Z,1250.00
 
@@ -176,26 +166,22 @@ test "a batch that's cut off is refused, and is priced once it's sent whole" wit
   lost = each("50.00\n", ":00:00Z,1250.00\n", "\n")
   with_tool(() => {
     write_file("mon.csv", whole_batch.trim_suffix(lost))
-    write_file(
-      "tue.csv",
-      "payment_id,merchant,cleared_at,amount\np3,acme,2027-01-05T10:00:00Z,100\n",
-    )
+    write_file("tue.csv", headers.batch + "p3,acme,2027-01-05T10:00:00Z,100\n")
     expect price_into_out("mon.csv tue.csv") == cut_off("mon.csv")
     expect read_file("out/priced/tue.csv") is none and read_file("out/summary.csv") is none
 
     write_file("resent.csv", whole_batch)
     expect price_into_out("resent.csv tue.csv") == CommandResult {}
-    expect read_file("out/summary.csv")
-      == "merchant,month,payments,volume,fees\nacme,2027-01,3,1750.00,51.25\n"
+    expect read_file("out/summary.csv") == headers.summary + "acme,2027-01,3,1750.00,51.25\n"
   })
 }
 
 test "a cut-off batch is reported before its bad rows, but in its turn by name" with scenarios {
   with_tool(() => {
-    bad_rows = "payment_id,merchant,cleared_at,amount\np3,acme,2027-01-05T10:00:00Z,ten\n"
+    bad_rows = headers.batch + "p3,acme,2027-01-05T10:00:00Z,ten\n"
     write_file("fri.csv", bad_rows)
     write_file("mon.csv", whole_batch.trim_end())
-    write_file("sat.csv", "payment_id,merchant,cleared_at,amount")
+    write_file("sat.csv", headers.batch.trim_end())
     write_file("sun.csv", bad_rows + "p4")
     write_file("tue.csv", bad_rows)
     expect price_into_out("sat.csv") == cut_off("sat.csv")
@@ -210,10 +196,9 @@ test "a batch may end with CRLF, and the table of tiers needs no final line brea
   with_tool(() => {
     write_file("tiers.csv", tier_table.trim_end())
     write_file("mon.csv", whole_batch.replace("\n", "\r\n"))
-    write_file("tue.csv", "payment_id,merchant,cleared_at,amount\n")
+    write_file("tue.csv", headers.batch)
     expect price_into_out("mon.csv tue.csv") == CommandResult {}
-    expect read_file("out/summary.csv")
-      == "merchant,month,payments,volume,fees\nacme,2027-01,2,1650.00,48.45\n"
+    expect read_file("out/summary.csv") == headers.summary + "acme,2027-01,2,1650.00,48.45\n"
   })
 }
 
@@ -263,13 +248,13 @@ test "a batch's cell may have commas and quotes, and an earlier run's may have a
         + "p9,acme,2027-01-04T16:00:00Z,100.00,\"Big TV, screen 40\"\"\"\n",
     )
     merchant = each("acme", "\"ac\r\nme\"")
-    write_file("old/summary.csv", summary_header + "{merchant},2027-01,1,100.00,3.20\n")
+    write_file("old/summary.csv", headers.summary + "{merchant},2027-01,1,100.00,3.20\n")
     write_file(
       "old/priced/mon.csv",
-      priced_header + "\"p\n9\",{merchant},2027-01-04T16:00:00Z,100.00,0.00,1,3.20\n",
+      headers.priced + "\"p\n9\",{merchant},2027-01-04T16:00:00Z,100.00,0.00,1,3.20\n",
     )
     expect price_into_out("--since old --allow-removed mon.csv")
-      == billed("added 3.20, corrections -3.20, to bill 0.00")
+      == printed(["added 3.20, corrections -3.20, to bill 0.00"])
   })
 }
 
@@ -278,7 +263,7 @@ test "a spreadsheet's blank row is skipped above the header, or with too few cel
   with_tool(() => {
     write_file("mon.csv", batch)
     expect price_into_out("mon.csv") == CommandResult {}
-    expect read_file("out/summary.csv") == summary_header + "acme,2027-01,2,500.00,15.10\n"
+    expect read_file("out/summary.csv") == headers.summary + "acme,2027-01,2,500.00,15.10\n"
   })
 }
 
@@ -291,7 +276,7 @@ test "blank rows in the tiers and the batches don't change the bill" with scenar
       ("\n,\n\"\",\"\"\n" + tuesday.replace("p1,", ",,,,,,\np1,")).replace("\n", "\r\n"),
     )
     expect price_into_out("--since night1 mon.csv tue.csv")
-      == billed("added 25.25, corrections -0.40, to bill 24.85")
+      == printed(["added 25.25, corrections -0.40, to bill 24.85"])
   })
 }
 
@@ -376,7 +361,7 @@ test "any option that takes a value is refused if it's given twice" with scenari
 test "--allow-removed may be given twice" with scenarios {
   after_two_nights(() => {
     expect price_into_out("--since night2 --allow-removed in/mon.csv --allow-removed")
-      == billed("added 0.00, corrections -24.85, to bill -24.85")
+      == printed(["added 0.00, corrections -24.85, to bill -24.85"])
   })
 }
 
@@ -393,8 +378,7 @@ test "an empty folder is filled, but the folder that holds it isn't made" with s
     main_host().edit_disk(disk => disk.folders["out"] = true)
     expect main_host().edit_disk(disk => disk.is_folder("out"))
     expect price_into_out("in/mon.csv") == CommandResult {}
-    expect read_file("out/summary.csv")
-      == "merchant,month,payments,volume,fees\nacme,2027-01,2,500.00,15.10\n"
+    expect read_file("out/summary.csv") == headers.summary + "acme,2027-01,2,500.00,15.10\n"
     expect run_command("--tiers tiers.csv --out missing/out in/mon.csv")
       == failure(3, "can't save the output: missing/out: no such file or folder")
   })
@@ -413,19 +397,12 @@ test "two runs into one folder don't mix their files" with scenarios {
   )
 }
 
-const corrections_header =
-  "merchant,month,payment_id,reason,old_tier,new_tier,old_fee,new_fee,difference\n"
-
-const bill_header = "merchant,month,fees_before,added_payments,added_fees,corrections,to_bill\n"
-
-fn billed(total: Str) -> CommandResult { CommandResult { stdout: "{total}\n" } }
-
 // Monday is priced into night1, and then both days are billed into night2.
 fn after_two_nights(scene: fn()) {
   with_tool(() => {
     expect run_command("--tiers tiers.csv --out night1 in/mon.csv") == CommandResult {}
     expect run_command("--tiers tiers.csv --since night1 --out night2 in/tue.csv in/mon.csv")
-      == billed("added 25.25, corrections -0.40, to bill 24.85")
+      == printed(["added 25.25, corrections -0.40, to bill 24.85"])
     scene()
   })
 }
@@ -433,9 +410,9 @@ fn after_two_nights(scene: fn()) {
 test "--since adds the corrections and the bill, and changes no other file" with scenarios {
   after_two_nights(() => {
     expect read_file("night2/corrections.csv")
-      == corrections_header + "acme,2027-01,p3,repriced,1,2,3.20,2.80,-0.40\n"
+      == headers.corrections + "acme,2027-01,p3,repriced,1,2,3.20,2.80,-0.40\n"
     expect read_file("night2/bill.csv")
-      == bill_header
+      == headers.bill
         + "acme,2027-01,15.10,1,23.50,-0.40,23.10\nbolt,2027-01,0.00,1,1.75,0.00,1.75\n"
 
     expect price_into_out("in/mon.csv in/tue.csv") == CommandResult {}
@@ -450,8 +427,7 @@ test "the same payments in other files leave nothing to bill" with scenarios {
   after_two_nights(() => {
     write_file(
       "all.csv",
-      """
-        payment_id,merchant,cleared_at,amount
+      headers.batch + """
         p1,acme,2027-01-03T12:00:00+01:00,800
         p2,acme,2027-01-04T15:00:00Z,400.00
         p4,bolt,2027-01-05T09:00:00Z,50.00
@@ -460,10 +436,10 @@ test "the same payments in other files leave nothing to bill" with scenarios {
         """,
     )
     expect price_into_out("--since night2 --workers 3 all.csv")
-      == billed("added 0.00, corrections 0.00, to bill 0.00")
-    expect read_file("out/corrections.csv") == corrections_header
+      == printed(["added 0.00, corrections 0.00, to bill 0.00"])
+    expect read_file("out/corrections.csv") == headers.corrections
     expect read_file("out/bill.csv")
-      == bill_header + "acme,2027-01,38.20,0,0.00,0.00,0.00\nbolt,2027-01,1.75,0,0.00,0.00,0.00\n"
+      == headers.bill + "acme,2027-01,38.20,0,0.00,0.00,0.00\nbolt,2027-01,1.75,0,0.00,0.00,0.00\n"
   })
 }
 
@@ -477,15 +453,15 @@ test "a forgotten batch is only credited with --allow-removed" with scenarios {
     expect read_file("out/summary.csv") is none
 
     expect price_into_out("--since night2 --allow-removed in/mon.csv")
-      == billed("added 0.00, corrections -24.85, to bill -24.85")
-    expect read_file("out/corrections.csv") == corrections_header + """
+      == printed(["added 0.00, corrections -24.85, to bill -24.85"])
+    expect read_file("out/corrections.csv") == headers.corrections + """
       acme,2027-01,p1,removed,1,,23.50,0.00,-23.50
       acme,2027-01,p3,repriced,2,1,2.80,3.20,0.40
       bolt,2027-01,p4,removed,1,,1.75,0.00,-1.75
 
       """
     expect read_file("out/bill.csv")
-      == bill_header
+      == headers.bill
         + "acme,2027-01,38.20,0,0.00,-23.10,-23.10\nbolt,2027-01,1.75,0,0.00,-1.75,-1.75\n"
   })
 }
@@ -494,8 +470,7 @@ test "a payment that's resent with another month or amount is corrected" with sc
   after_two_nights(() => {
     write_file(
       "resent.csv",
-      """
-        payment_id,merchant,cleared_at,amount
+      headers.batch + """
         p1,acme,2026-12-31T23:00:00Z,800.00
         p2,acme,2027-01-04T15:00:00Z,1200.00
         p3,acme,2027-01-04T16:00:00Z,100.00
@@ -504,13 +479,13 @@ test "a payment that's resent with another month or amount is corrected" with sc
         """,
     )
     expect price_into_out("--since night2 resent.csv")
-      == billed("added 23.50, corrections -0.30, to bill 23.20")
-    expect read_file("out/corrections.csv") == corrections_header + """
+      == printed(["added 23.50, corrections -0.30, to bill 23.20"])
+    expect read_file("out/corrections.csv") == headers.corrections + """
       acme,2027-01,p1,moved,1,,23.50,0.00,-23.50
       acme,2027-01,p2,amended,1,1,11.90,35.10,23.20
 
       """
-    expect read_file("out/bill.csv") == bill_header + """
+    expect read_file("out/bill.csv") == headers.bill + """
       acme,2026-12,0.00,1,23.50,0.00,23.50
       acme,2027-01,38.20,0,0.00,-0.30,-0.30
       bolt,2027-01,1.75,0,0.00,0.00,0.00
@@ -523,7 +498,7 @@ test "earlier fees are taken as written when the table of tiers is corrected" wi
   after_two_nights(() => {
     write_file("tiers.csv", tier_table.replace("2.9", "2.8"))
     expect price_into_out("--since night2 in/mon.csv in/tue.csv")
-      == billed("added 0.00, corrections -1.25, to bill -1.25")
+      == printed(["added 0.00, corrections -1.25, to bill -1.25"])
   })
 }
 
@@ -565,24 +540,22 @@ test "nothing is saved in the earlier run's folder, and no total is printed unsa
 }
 
 test "whatever fails, the bill is saved with the rest of the output or not at all" with scenarios {
+  // This tries a fault at each file operation, and --since adds many of those. With --thorough, a
+  // slow machine could take longer than the usual limit.
   set_time_limit(120s)
   after_two_nights(
     () => check_all_or_nothing("--tiers tiers.csv --since night1 --out out in/mon.csv in/tue.csv")
   )
 }
 
-const batch_header = "payment_id,merchant,cleared_at,amount\n"
-const priced_header = "payment_id,merchant,cleared_at,amount,earlier_volume,tier,fee\n"
-const summary_header = "merchant,month,payments,volume,fees\n"
-
 // This is example/feb.csv, whose first payment is a late one.
-const february = batch_header + """
+const february = headers.batch + """
   p5,acme,2027-01-31T22:00:00Z,200.00
   p6,acme,2027-02-01T09:00:00Z,300.00
 
   """
 
-const january = batch_header + """
+const january = headers.batch + """
   j1,acme,2027-01-30T10:00:00Z,900.00
   j2,acme,2027-01-31T20:00:00Z,200.00
   j3,acme,2027-01-31T22:00:00Z,100.00
@@ -590,7 +563,7 @@ const january = batch_header + """
   """
 
 // In UTC, j4 cleared in January, f2 in February and d1 in December.
-const first_of_february = batch_header + """
+const first_of_february = headers.batch + """
   f1,acme,2027-02-01T09:00:00Z,1000.00
   j4,acme,2027-02-01T00:30:00+01:00,40.00
   f2,bolt,2027-01-31T23:30:00-01:00,50.00
@@ -603,7 +576,7 @@ fn at_the_turn_of_the_month(scene: fn()) {
   with_tool(() => {
     write_file("jan.csv", january)
     write_file("feb1.csv", first_of_february)
-    write_file("feb2.csv", batch_header + "f3,acme,2027-02-02T09:00:00Z,200.00\n")
+    write_file("feb2.csv", headers.batch + "f3,acme,2027-02-02T09:00:00Z,200.00\n")
     scene()
   })
 }
@@ -618,14 +591,14 @@ test "--month prices one month, and says what it left out" with scenarios {
   at_the_turn_of_the_month(() => {
     expect price_month("2027-02", "--out out jan.csv feb1.csv")
       == printed(["left out 1 from 2026-12", "left out 5 from 2027-01"])
-    expect read_file("out/priced/jan.csv") == priced_header
-    expect read_file("out/priced/feb1.csv") == priced_header + """
+    expect read_file("out/priced/jan.csv") == headers.priced
+    expect read_file("out/priced/feb1.csv") == headers.priced + """
       f1,acme,2027-02-01T09:00:00Z,1000.00,0.00,1,29.30
       f2,bolt,2027-02-01T00:30:00Z,50.00,0.00,1,1.75
 
       """
     expect read_file("out/summary.csv")
-      == summary_header + "acme,2027-02,1,1000.00,29.30\nbolt,2027-02,1,50.00,1.75\n"
+      == headers.summary + "acme,2027-02,1,1000.00,29.30\nbolt,2027-02,1,50.00,1.75\n"
   })
 }
 
@@ -633,9 +606,9 @@ test "a month with no payments saves just headers" with scenarios {
   at_the_turn_of_the_month(() => {
     expect price_month(each("2028-02", "0000-01", "9999-12"), "--out out feb2.csv feb1.csv jan.csv")
       == printed(["left out 1 from 2026-12", "left out 5 from 2027-01", "left out 3 from 2027-02"])
-    expect read_file("out/summary.csv") == summary_header
+    expect read_file("out/summary.csv") == headers.summary
     for name in ["jan.csv", "feb1.csv", "feb2.csv"] {
-      expect read_file("out/priced/{name}") == priced_header
+      expect read_file("out/priced/{name}") == headers.priced
     }
   })
 }
@@ -648,12 +621,12 @@ test "late payments are billed against their own month's last run" with scenario
       "left out 2 from 2027-02",
       "added 4.50, corrections -0.80, to bill 3.70",
     ])
-    expect read_file("january2/priced/feb1.csv") == priced_header + """
+    expect read_file("january2/priced/feb1.csv") == headers.priced + """
       j4,acme,2027-01-31T23:30:00Z,40.00,1300.00,2,1.30
       j0,acme,2027-01-29T08:00:00Z,100.00,0.00,1,3.20
 
       """
-    expect read_file("january2/bill.csv") == bill_header + "acme,2027-01,35.30,2,4.50,-0.80,3.70\n"
+    expect read_file("january2/bill.csv") == headers.bill + "acme,2027-01,35.30,2,4.50,-0.80,3.70\n"
   })
 }
 
@@ -687,7 +660,7 @@ test "a payment that's resent into another month is only credited with --allow-r
     expect price_month("2027-01", "--since january1 --allow-removed --out out jan.csv")
       == printed(["left out 1 from 2027-02", "added 0.00, corrections -2.80, to bill -2.80"])
     expect read_file("out/corrections.csv")
-      == corrections_header + "acme,2027-01,j3,removed,2,,2.80,0.00,-2.80\n"
+      == headers.corrections + "acme,2027-01,j3,removed,2,,2.80,0.00,-2.80\n"
   })
 }
 
@@ -723,7 +696,7 @@ test "the oldest other month is reported, after any damage and before what's mis
     expect price_month("2026-12", "--since all --out out feb2.csv")
       == other_month("2027-01", "all", "2026-12")
 
-    write_file("all/summary.csv", summary_header)
+    write_file("all/summary.csv", headers.summary)
     expect price_month("2027-02", "--since all --out out feb2.csv")
       == failure(1, "all/summary.csv: the summary doesn't match the priced files' rows")
   })
@@ -733,7 +706,7 @@ test "an earlier run with no payments suits any month" with scenarios {
   at_the_turn_of_the_month(() => {
     expect price_month("2027-03", "--out empty jan.csv") == printed(["left out 3 from 2027-01"])
     expect price_month("2027-01", "--since empty --out out jan.csv")
-      == billed("added 35.30, corrections 0.00, to bill 35.30")
+      == printed(["added 35.30, corrections 0.00, to bill 35.30"])
   })
 }
 
@@ -741,7 +714,7 @@ test "a fault in another month still refuses the run, and no count is printed" w
   at_the_turn_of_the_month(() => {
     write_file(
       "bad.csv",
-      batch_header + "f4,acme,2027-02-03T09:00:00Z,20.00\nj5,acme,2027-01-31T09:00:00Z,-20.00\n",
+      headers.batch + "f4,acme,2027-02-03T09:00:00Z,20.00\nj5,acme,2027-01-31T09:00:00Z,-20.00\n",
     )
     write_file("cut.csv", january.trim_end())
     write_file("resent.csv", january)
@@ -797,7 +770,7 @@ test "a batch or a table that changes during a run is priced as one version, or 
       if rewrite is none { break }
       if read_file("out{operation}/summary.csv") is some(summary) {
         expect run == CommandResult {}
-        outcomes.push(summary.trim_prefix("{summary_header}acme,2027-01,").trim_end())
+        outcomes.push(summary.trim_prefix("{headers.summary}acme,2027-01,").trim_end())
       } else {
         expect run == failure(1, "{path}: it changed while it was being read")
         outcomes.push("refused")
@@ -810,8 +783,8 @@ test "a batch or a table that changes during a run is priced as one version, or 
 }
 
 fn write_empty_earlier_run() {
-  write_file("old/summary.csv", summary_header)
-  write_file("old/priced/none.csv", priced_header)
+  write_file("old/summary.csv", headers.summary)
+  write_file("old/priced/none.csv", headers.priced)
 }
 
 test "a tie across batches goes by id as text, and a payment of 0.00 pays the fixed part"
@@ -820,13 +793,13 @@ test "a tie across batches goes by id as text, and a payment of 0.00 pays the fi
     write_empty_earlier_run()
     write_file(
       "a.csv",
-      batch_header + "9,acme,2027-01-05T10:00:00Z,100.20\n9,bolt,2027-01-05T10:00:00Z,0.00\n",
+      headers.batch + "9,acme,2027-01-05T10:00:00Z,100.20\n9,bolt,2027-01-05T10:00:00Z,0.00\n",
     )
-    write_file("b.csv", batch_header + "10,acme,2027-01-05T11:00:00+01:00,1000.00\n")
+    write_file("b.csv", headers.batch + "10,acme,2027-01-05T11:00:00+01:00,1000.00\n")
     expect price_into_out("--since old a.csv b.csv")
-      == billed("added 32.41, corrections 0.00, to bill 32.41")
+      == printed(["added 32.41, corrections 0.00, to bill 32.41"])
     expect read_file("out/summary.csv")
-      == summary_header + "acme,2027-01,2,1100.20,32.11\nbolt,2027-01,1,0.00,0.30\n"
+      == headers.summary + "acme,2027-01,2,1100.20,32.11\nbolt,2027-01,1,0.00,0.30\n"
 
     expect run_command("--tiers tiers.csv --since out --out out/next a.csv b.csv")
       == failure(3, "can't save the output: out/next: it's in the earlier run's folder")
@@ -843,16 +816,16 @@ test "a spreadsheet's export is priced, with its unnamed columns and loose amoun
         + "1.250,2027-01-04T10:00:00Z,acme,p1,,\r\n +5. ,2027-01-04T11:00:00Z,acme,p2,,\r\n",
     )
     expect price_into_out("--since old sheet.csv")
-      == billed("added 0.79, corrections 0.00, to bill 0.79")
-    expect read_file("out/summary.csv") == summary_header + "acme,2027-01,2,6.25,0.79\n"
+      == printed(["added 0.79, corrections 0.00, to bill 0.79"])
+    expect read_file("out/summary.csv") == headers.summary + "acme,2027-01,2,6.25,0.79\n"
   })
 }
 
 test "a payment that's in two months is refused, though --month would price just one"
     with scenarios {
   with_tool(() => {
-    write_file("jan.csv", batch_header + "p1,acme,2027-01-31T23:00:00Z,100.00\n")
-    write_file("feb.csv", batch_header + "p1,acme,2027-02-01T01:00:00Z,100.00\n")
+    write_file("jan.csv", headers.batch + "p1,acme,2027-01-31T23:00:00Z,100.00\n")
+    write_file("feb.csv", headers.batch + "p1,acme,2027-02-01T01:00:00Z,100.00\n")
     expect price_month("2027-02", "--out out jan.csv feb.csv")
       == failure(1, "payment p1 of acme appears more than once, in feb.csv, jan.csv")
     expect read_file("out/summary.csv") is none
@@ -863,10 +836,10 @@ test "an earlier run that has a payment twice is refused, though its summary add
     with scenarios {
   with_tool(() => {
     row = "p1,acme,2027-01-03T11:00:00Z,800.00"
-    write_file("mon.csv", "{batch_header}{row}\n")
-    write_file("old/summary.csv", summary_header + "acme,2027-01,2,1600.00,47.00\n")
-    write_file("old/priced/a.csv", "{priced_header}{row},0.00,1,23.50\n")
-    write_file("old/priced/b.csv", "{priced_header}{row},0.00,1,23.50\n")
+    write_file("mon.csv", "{headers.batch}{row}\n")
+    write_file("old/summary.csv", headers.summary + "acme,2027-01,2,1600.00,47.00\n")
+    write_file("old/priced/a.csv", "{headers.priced}{row},0.00,1,23.50\n")
+    write_file("old/priced/b.csv", "{headers.priced}{row},0.00,1,23.50\n")
     expect price_into_out("--since old mon.csv") == failure(
       1,
       "payment p1 of acme appears more than once, in old/priced/a.csv, old/priced/b.csv",
@@ -877,8 +850,8 @@ test "an earlier run that has a payment twice is refused, though its summary add
 
 test "two batches with one name, a missing column or a rising fee refuses the run" with scenarios {
   with_tool(() => {
-    write_file("east/mon.csv", batch_header + "p1,acme,2027-01-03T11:00:00Z,800.00\n")
-    write_file("west/mon.csv", batch_header + "p4,bolt,2027-01-05T09:00:00Z,50.00\n")
+    write_file("east/mon.csv", headers.batch + "p1,acme,2027-01-03T11:00:00Z,800.00\n")
+    write_file("west/mon.csv", headers.batch + "p4,bolt,2027-01-05T09:00:00Z,50.00\n")
     expect price_into_out("east/mon.csv west/mon.csv")
       == failure(1, "two batches are named mon.csv")
 
@@ -886,7 +859,7 @@ test "two batches with one name, a missing column or a rising fee refuses the ru
     expect price_into_out("mon.csv")
       == failure(1, "mon.csv: cleared_at: there's no column with this name, on line 3")
 
-    write_file("tiers.csv", "from_volume,percent,fixed_fee\n0,2.9,0.30\n1000,2.5,0.31\n")
+    write_file("tiers.csv", headers.tiers + "0,2.9,0.30\n1000,2.5,0.31\n")
     expect price_into_out("east/mon.csv") == failure(
       1,
       "tiers.csv: a tier can't have a higher percent or fixed fee than the one before",

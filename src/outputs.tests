@@ -1,4 +1,5 @@
 import ./billing { Bill }
+import ./headers
 import ./payments { Payment }
 import ./samples { month_named, payment, run_of }
 import ./runs { Run }
@@ -9,8 +10,8 @@ fn at_base_tier(payment: Payment, fee: u16) -> Priced {
 
 test "a priced file has times in UTC, and tiers counted from 1" {
   sale = payment("007", "Acme, Inc.", "2027-01-05T11:00:00.25+01:00", 12.5)
-  expect priced_file([Priced { payment: sale, earlier_volume: 100_005, tier: 1, fee: 31 }]) == """
-    payment_id,merchant,cleared_at,amount,earlier_volume,tier,fee
+  row = Priced { payment: sale, earlier_volume: 100_005, tier: 1, fee: 31 }
+  expect priced_file([row]) == headers.priced + """
     007,"Acme, Inc.",2027-01-05T10:00:00.25Z,12.50,1000.05,2,0.31
 
     """
@@ -22,8 +23,7 @@ test "the summary is sorted by merchant, and then by month" {
   summary.add(at_base_tier(payment("2", "acme", "2027-01-05T10:00:00Z", 2), 6))
   summary.add(at_base_tier(payment("3", "acme", "2026-12-05T10:00:00Z", 4), 12))
   summary.add(at_base_tier(payment("4", "acme", "2027-01-06T10:00:00Z", 8), 24))
-  expect summary_file(summary) == """
-    merchant,month,payments,volume,fees
+  expect summary_file(summary) == headers.summary + """
     acme,2026-12,1,4.00,0.12
     acme,2027-01,2,10.00,0.30
     bolt,2026-11,1,1.00,0.03
@@ -50,16 +50,14 @@ test "corrections and the bill show credits, and never a negative zero" {
     ]),
   )
 
-  expect corrections_file(bill.corrections) == """
-    merchant,month,payment_id,reason,old_tier,new_tier,old_fee,new_fee,difference
+  expect corrections_file(bill.corrections) == headers.corrections + """
     "Acme, Inc.",2027-01,007,repriced,1,2,3.20,2.80,-0.40
     "Acme, Inc.",2027-01,=1,repriced,2,1,2.80,3.20,0.40
     bolt,2026-12,2,removed,1,,0.33,0.00,-0.33
     bolt,2027-01,1,removed,1,,0.00,0.00,0.00
 
     """
-  expect bill_file(bill.lines) == """
-    merchant,month,fees_before,added_payments,added_fees,corrections,to_bill
+  expect bill_file(bill.lines) == headers.bill + """
     "Acme, Inc.",2027-01,6.00,1,0.30,0.00,0.30
     bolt,2026-12,0.33,0,0.00,-0.33,-0.33
     bolt,2027-01,0.00,0,0.00,0.00,0.00
@@ -70,10 +68,8 @@ test "corrections and the bill show credits, and never a negative zero" {
 
 test "an empty bill still has its headers" {
   bill = Bill(Run(), Run())
-  expect corrections_file(bill.corrections)
-    == "merchant,month,payment_id,reason,old_tier,new_tier,old_fee,new_fee,difference\n"
-  expect bill_file(bill.lines)
-    == "merchant,month,fees_before,added_payments,added_fees,corrections,to_bill\n"
+  expect corrections_file(bill.corrections) == headers.corrections
+  expect bill_file(bill.lines) == headers.bill
   expect bill_total(bill.total()) == "added 0.00, corrections 0.00, to bill 0.00\n"
 }
 

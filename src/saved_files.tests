@@ -1,13 +1,10 @@
+import ./headers
 import ./money { Amount, Cents }
 import ./outputs
 import ./payments { Id }
 import ./pricing { Summary }
 import ./samples { payment }
 import ./tiers { Tier }
-
-const header = "payment_id,merchant,cleared_at,amount\n"
-const priced_header = "payment_id,merchant,cleared_at,amount,earlier_volume,tier,fee\n"
-const summary_header = "merchant,month,payments,volume,fees\n"
 
 fn priced_error(text: Str) -> Text {
   _ = parse_priced_file(text) catch e { return e.reason }
@@ -63,7 +60,7 @@ test "the largest fees and totals read back, at the first and last times" {
 }
 
 test "a bad priced row is refused, with its line and column" {
-  start = "{priced_header}p1,acme,2027-01-05T10:00:00Z"
+  start = "{headers.priced}p1,acme,2027-01-05T10:00:00Z"
   not_a_figure = "must be a number from 0 with at most 2 decimal places, on line 2"
   expect priced_error("{start},1.00,0.00,1,0.33\n") == "accepted"
   expect priced_error("{start},-1.00,0.00,1,0.33\n") == "amount: must be at least 0, on line 2"
@@ -74,22 +71,23 @@ test "a bad priced row is refused, with its line and column" {
     == "fee: is more than any tier can charge, on line 2"
   expect priced_error("{start},1.00,0.00,1\n")
     == "a row has a different number of cells than the header, on line 2"
-  expect priced_error(header) == "earlier_volume: there's no column with this name, on line 1"
+  expect priced_error(headers.batch)
+    == "earlier_volume: there's no column with this name, on line 1"
   expect priced_error("earlier_volume,tier,fee\n")
     == "payment_id: there's no column with this name, on line 1"
 }
 
 test "a bad row of a summary is refused, with its line and column" {
-  expect summary_error("{summary_header}acme,2027-01,1,1.00,0.33\n") == "accepted"
-  expect summary_error("{summary_header}acme,2027-13,1,1.00,0.33\n").starts_with("month: ")
-  expect summary_error("{summary_header}acme,2027-01,-1,1.00,0.33\n").starts_with("payments: ")
-  expect summary_error("{summary_header}acme,2027-01,1,1.00,0.333\n")
+  expect summary_error("{headers.summary}acme,2027-01,1,1.00,0.33\n") == "accepted"
+  expect summary_error("{headers.summary}acme,2027-13,1,1.00,0.33\n").starts_with("month: ")
+  expect summary_error("{headers.summary}acme,2027-01,-1,1.00,0.33\n").starts_with("payments: ")
+  expect summary_error("{headers.summary}acme,2027-01,1,1.00,0.333\n")
     == "fees: must be a number from 0 with at most 2 decimal places, on line 2"
 }
 
 test "an earlier run's file is refused without its final line break" {
   cut_off = "it may be cut off, since it doesn't end with a line break"
-  expect priced_error("{priced_header}p1,acme,2027-01-05T10:00:00Z,1.00,0.00,1,0.33") == cut_off
-  expect summary_error("{summary_header}acme,2027-01,1,1.00,0.33") == cut_off
+  expect priced_error("{headers.priced}p1,acme,2027-01-05T10:00:00Z,1.00,0.00,1,0.33") == cut_off
+  expect summary_error("{headers.summary}acme,2027-01,1,1.00,0.33") == cut_off
   expect priced_error("") == cut_off and summary_error("") == cut_off
 }

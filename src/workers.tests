@@ -1,10 +1,8 @@
 import csv
 import sim
+import ./headers
 import ./samples { Cleared, Sample, month_named, payment, three_tiers }
 import ./tiers { Tier }
-
-const batch_header = "payment_id,merchant,cleared_at,amount\n"
-const priced_header = "payment_id,merchant,cleared_at,amount,earlier_volume,tier,fee\n"
 
 type FewWorkers = Int where 1 <= it <= 5
 
@@ -27,7 +25,7 @@ fn model_row(sample: Sample, all: [Sample]) -> Text {
 const sample_months: [Str] = ["2026-12", "2027-01", "2027-02", "2028-02", "2028-03"]
 
 fn model_summary(all: [Sample], priced_months: [Str]) -> Text {
-  var text = "merchant,month,payments,volume,fees\n"
+  var text = Text(headers.summary)
   for merchant in ["acme", "bolt"] {
     for month in priced_months {
       own = all.filter(sample => sample.merchant.name == merchant and sample.cleared.month == month)
@@ -67,14 +65,14 @@ fn check_against_model(arrivals: [(Sample, Name)], workers: FewWorkers, chosen: 
   }
 
   var files = Map<Text, Text>()
-  for name, batch in batches { files[name] = batch_header + batch.map(input_row).join("") }
+  for name, batch in batches { files[name] = headers.batch + batch.map(input_row).join("") }
   report = run(files, workers, chosen.map(text => month_named(text)))
   priced_months = sample_months.filter(month => chosen is none or chosen == month)
 
   expect report.batches.map(file => file.name) == files.keys().sorted()
   for file in report.batches {
     priced = batches[file.name].filter(sample => priced_months.has(sample.cleared.month))
-    expect file.text.value == priced_header + priced.map(sample => model_row(sample, all)).join("")
+    expect file.text.value == headers.priced + priced.map(sample => model_row(sample, all)).join("")
   }
 
   expect report.summary == model_summary(all, priced_months)
@@ -95,7 +93,7 @@ fn input_row(sample: Sample) -> Text {
 }
 
 fn batch_of(ids: [Str]) -> Text {
-  batch_header + ids.map(id => "{id},acme,2027-01-05T10:00:00Z,1\n").join("")
+  headers.batch + ids.map(id => "{id},acme,2027-01-05T10:00:00Z,1\n").join("")
 }
 
 const awkward_names: [Str] = [
@@ -109,7 +107,7 @@ fn cents_in(cell: Str) -> Int { cell.replace(".", "").to_int() else panic("it's 
 test "awkward ids and merchants read back, and the summary is the sum of the rows as written" {
   var files = Map<Text, Text>(), sent = List<List<Text>>()
   for file_number, id in awkward_names {
-    var text = Text(batch_header)
+    var text = Text(headers.batch)
     for merchant in awkward_names {
       row: List<Text> = [id, merchant, "2028-02-29T10:00:00Z", dollars(file_number * 155)]
       csv.add_exact_row(edit text, row, ',')
@@ -136,7 +134,7 @@ test "awkward ids and merchants read back, and the summary is the sum of the row
 
 test "totals can go beyond the largest amount" {
   rows = ["1", "2", "3"].map(id => "{id},acme,2027-01-05T10:00:00Z,92233720368547758.07\n")
-  report = run(Map.of_pairs([(Text("a"), batch_header + rows.join(""))]), 1)
+  report = run(Map.of_pairs([(Text("a"), headers.batch + rows.join(""))]), 1)
   expect report.batches[0].text.value.ends_with(",184467440737095516.14,3,922337203685477.58\n")
   expect report.summary.ends_with("\nacme,2027-01,3,276701161105643274.21,4611686018427388.00\n")
 }
@@ -165,7 +163,7 @@ test "a payment that's twice in one batch is refused" {
 test "a repeat is refused, even if one copy or both would be left out" {
   files = Map.of_pairs([
     (Text("a"), batch_of(["7"])),
-    (Text("b"), batch_header + "7,acme,2027-02-05T10:00:00Z,1\n"),
+    (Text("b"), headers.batch + "7,acme,2027-02-05T10:00:00Z,1\n"),
   ])
 
   expect run(files, 2, month_named(each("2027-01", "2027-02", "2027-03"))) fails Refusal {
@@ -176,7 +174,7 @@ test "a repeat is refused, even if one copy or both would be left out" {
 test "of two bad batches, the first by name is reported" {
   files = Map.of_pairs([
     (Text("c"), Text("")),
-    (Text("b"), batch_header + "1,acme,2027-01-05T10:00:00Z,-1\n"),
+    (Text("b"), headers.batch + "1,acme,2027-01-05T10:00:00Z,-1\n"),
     (Text("a"), batch_of(["2"])),
   ])
 
