@@ -243,11 +243,11 @@ that the bookkeeper works out from its books. If it doesn't, the run panics and 
   refused, and that the counts are printed, before the bill's total.
 - That the saved files are the same, byte for byte, for any split, order and number of workers.
   They're compared with a slow model on generated payments. The built program is compared with a
-  second model on 300,000 payments, with and without `--month` (test/month.py).
+  second model on 300,000 payments, with and without `--month` (test/large_run.py).
 - That the earlier run is read from the folder that `--since` names, with all of its priced files,
   and that nothing is saved inside it. That a cut-off file or a bad row there refuses the run, and
   that whatever a run wrote is read back and accepted.
 - The text of the printed total, and of the messages about missing payments and damage. The built
   program's corrections, bill and total are compared with a model's on a million payments
-  (test/nights.py), and test/since.py tries odd file names, links and lines that can't be printed.
+  (test/large_bill.py), and other scripts try odd file names, links and lines that can't be printed.
 - That a kill, a power cut or a failing disk leaves all of the output or none.

@@ -7,20 +7,22 @@ import subprocess
 import threading
 from pathlib import Path
 
-TIERS = "from_volume,percent,fixed_fee\n0,2.9,0.30\n1000,2.5,0.30\n5000,2.0,0.10\n"
+import pricer
+from pricer import BATCH_HEADER, TIERS_HEADER, csv_text
+
+TIERS = csv_text(TIERS_HEADER, ["0,2.9,0.30", "1000,2.5,0.30", "5000,2.0,0.10"])
 REFUSAL = b"tier-pricer: live.csv: it changed while it was being read\n"
 PAUSES = 10
 
 
 def batch(count, amount):
-    rows = (f"p{number:07},acme,2027-01-04T10:00:00Z,{amount}\n" for number in range(count))
-    return "payment_id,merchant,cleared_at,amount\n" + "".join(rows)
+    rows = (f"p{number:07},acme,2027-01-04T10:00:00Z,{amount}" for number in range(count))
+    return csv_text(BATCH_HEADER, rows)
 
 
-def start(tiers, batch_path, **options):
+def start(tiers, batch_path, stdin=None):
     shutil.rmtree("out", ignore_errors=True)
-    command = [os.environ["PROGRAM"], "--tiers", tiers, "--out", "out", batch_path]
-    return subprocess.Popen(command, stdout=subprocess.PIPE, stderr=subprocess.PIPE, **options)
+    return pricer.start("out", batch_path, tiers=tiers, stdin=stdin)
 
 
 def summary_of(run, stdin=None):

@@ -1,5 +1,5 @@
 #!/usr/bin/env python3
-"""Runs the built program, $PROGRAM, on a month's worth of clearing files.
+"""Runs the built program, $PROGRAM, on 300,000 payments.
 
 The same payments are split into batches in different ways and priced with different numbers of
 workers. Each run has to match, byte for byte, an answer that's worked out here from the spec.
@@ -7,17 +7,16 @@ With --month, it has to match that month's part of the same answer.
 """
 import os
 import random
-import subprocess
-import time
 from collections import Counter, defaultdict, namedtuple
 from datetime import datetime, timedelta
 from decimal import ROUND_HALF_UP, Decimal
 from pathlib import Path
 
+from pricer import BATCH_HEADER, csv_text, timed_run, write_batch, write_tiers
+
 PAYMENT_COUNT = 300_000
 CENT = Decimal("0.01")
 TIERS = [("0", "2.9", "0.30"), ("10000", "2.55", "0.30"), ("100000", "1.9875", "0.10")]
-BATCH_HEADER = "payment_id,merchant,cleared_at,amount"
 LEAP_SECONDS = ["2027-12-31T23:59:60Z", "2028-01-01T00:59:60.5+01:00"]
 
 Payment = namedtuple("Payment", "id merchant cleared_at amount")
@@ -73,10 +72,6 @@ def price(payments):
     return rows, [",".join(map(str, account + totals[account])) for account in sorted(totals)]
 
 
-def csv_text(header, rows):
-    return "".join(f"{row}\n" for row in [header, *rows])
-
-
 def check_run(payments, rows, summary, batch_count, workers, month):
     def is_priced(row_month):
         return month is None or row_month == month
@@ -85,15 +80,11 @@ def check_run(payments, rows, summary, batch_count, workers, month):
     folder.mkdir()
     batches = {f"{number}.csv": payments[number::batch_count] for number in range(batch_count)}
     for name, batch in batches.items():
-        (folder / name).write_text(csv_text(BATCH_HEADER, map(batch_row, batch)))
+        write_batch(folder / name, map(batch_row, batch))
 
     out = folder / "out"
-    command = [os.environ["PROGRAM"], "--tiers", "tiers.csv", "--out", out, f"--workers={workers}"]
-    command += ["--month", month] if month else []
-    command += [folder / name for name in batches]
-    started = time.monotonic()
-    printed = subprocess.run(command, check=True, stdout=subprocess.PIPE, text=True).stdout
-    print(f"{folder}: {time.monotonic() - started:.2f} s")
+    options = [f"--workers={workers}"] + (["--month", month] if month else [])
+    printed = timed_run(out, *options, *(folder / name for name in batches))
 
     counts = Counter(map(month_of, payments))
     left_out = [f"left out {counts[m]} from {m}\n" for m in sorted(counts) if not is_priced(m)]
@@ -112,7 +103,7 @@ def check_run(payments, rows, summary, batch_count, workers, month):
 
 def main():
     rng = random.Random(2027)
-    Path("tiers.csv").write_text(csv_text("from_volume,percent,fixed_fee", map(",".join, TIERS)))
+    write_tiers(map(",".join, TIERS))
     payments = make_payments(rng)
     rows, summary = price(payments)
     for batch_count, workers in [(1, 1), (60, 1), (60, 4), (500, 500)]:

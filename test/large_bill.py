@@ -2,19 +2,18 @@
 """Runs the built program, $PROGRAM, with --since on a million payments.
 
 The corrections, the bill and the total have to match, byte for byte, an answer that's worked out
-here from the two runs' priced files. month.py checks the pricing itself.
+here from the two runs' priced files. large_run.py checks the pricing itself.
 """
 import gc
-import os
 import random
-import subprocess
-import time
 from collections import Counter, defaultdict, namedtuple
 from pathlib import Path
 
+from pricer import csv_text, timed_run, write_batch, write_tiers
+
 PAYMENT_COUNT = 1_000_000
 LATE_COUNT = 30_000
-TIERS = "from_volume,percent,fixed_fee\n0,2.9,0.30\n10000,2.55,0.30\n100000,1.9875,0.10\n"
+TIERS = ["0,2.9,0.30", "10000,2.55,0.30", "100000,1.9875,0.10"]
 CORRECTIONS_HEADER = "merchant,month,payment_id,reason,old_tier,new_tier,old_fee,new_fee,difference"
 BILL_HEADER = "merchant,month,fees_before,added_payments,added_fees,corrections,to_bill"
 
@@ -23,10 +22,6 @@ Row = namedtuple("Row", "month cleared_at amount tier fee")
 
 def dollars(cents):
     return f"{'-' if cents < 0 else ''}{abs(cents) // 100}.{abs(cents) % 100:02}"
-
-
-def csv_text(header, rows):
-    return "".join(f"{row}\n" for row in [header, *rows])
 
 
 def make_payment(number, rng):
@@ -48,14 +43,9 @@ def run(name, payments, batch_count, *options):
     """Prices the payments into the folder `name`, and returns what was printed."""
     batches = [Path(f"{name}-{number}.csv") for number in range(batch_count)]
     for number, batch in enumerate(batches):
-        header = "payment_id,merchant,cleared_at,amount"
-        batch.write_text(csv_text(header, payments[number::batch_count]))
+        write_batch(batch, payments[number::batch_count])
 
-    command = [os.environ["PROGRAM"], "--tiers", "tiers.csv", "--out", name, *options, *batches]
-    started = time.monotonic()
-    printed = subprocess.run(command, check=True, stdout=subprocess.PIPE, text=True).stdout
-    print(f"{name}: {time.monotonic() - started:.2f} s")
-    return printed
+    return timed_run(name, *options, *batches)
 
 
 def priced_rows(folder):
@@ -129,7 +119,7 @@ def billed(name, *arguments):
 def main():
     gc.disable()  # It would take a third of the time, and there's no garbage to find.
     rng = random.Random(2027)
-    Path("tiers.csv").write_text(TIERS)
+    write_tiers(TIERS)
     payments = [make_payment(number, rng) for number in range(PAYMENT_COUNT)]
     run("night1", payments[:-LATE_COUNT], 200)
     resent = resend(payments, rng)
