@@ -234,7 +234,7 @@ These take the rows that were read from the earlier folder as given.
 - Nothing is saved if an earlier row is in another month. The bill and the corrections have no line
   for any other month.
 
-### Files are handled safely
+### Files are checked as they are read, and saved as one folder
 - Every file, unless it's a pipe or a device, is read through the library's check for a change in its
   size or modification time, and its text is only used if that passes. That check is only tested.
 - No file is written except as part of one folder, after the pricing has finished. The counts and the
